@@ -1,0 +1,58 @@
+// What a cluster's staff say about it: its machines, their memory groups, and its queues.
+import json { Json }
+import ./values { Count, Gib, Hours, Line, Name }
+
+pub type Scheduler = slurm | pbs
+
+// How the operating system numbers cores: one memory group after another, or round the groups in
+// turn.
+pub type CoreNumbering = blocks | interleaved
+
+type SmallCount = Int where 1 <= it <= 65_535
+pub type Millionths = Decimal(6)
+pub type Price = Millionths where 0 <= it <= 1_000_000_000
+
+// A kind of machine. A memory group (a NUMA node) is a set of cores and the memory next to them.
+pub data Machine {
+  count: Count,
+  memory_groups: SmallCount,
+  cores_per_group: SmallCount,
+  gib_per_group: Gib,
+  core_numbering: CoreNumbering = :blocks,
+}
+
+pub data Queue {
+  name: Name,
+  machine: Name,
+  time_limit_hours: Hours,
+  price_per_core_hour: Price,
+  min_machines: Count = 1,
+  max_machines: Count? = none,
+  max_jobs: Count = 10_000,  // By default, Slurm holds no more jobs than this.
+  directives: List<Line> = [],
+} where min_machines <= (max_machines else min_machines), "min_machines is above max_machines"
+
+pub data Cluster {
+  name: Name,
+  scheduler: Scheduler,
+  charge_unit: Name,
+  setup: List<Line> = [],
+  machines: Map<Text, Machine>,
+  queues: List<Queue>,
+}
+  where not queues.is_empty(), "needs at least one queue",
+    Set.of(queues.map(queue => queue.name)).size == queues.size, "two queues have the same name",
+    queues.all(queue => machines.has(queue.machine)), "a queue's machine isn't one of the machines"
+
+pub Cluster is Json
+
+pub fn Cluster.machine_of(self, queue: Queue) -> Machine {
+  @machines.get(queue.machine) else panic("a queue was paired with another cluster")
+}
+
+pub fn Machine.cores(self) -> Int { @memory_groups * @cores_per_group }
+
+// Schedulers count whole MiB and minutes, so what's on offer is rounded down.
+pub fn Machine.mib_per_group(self) -> Int { @gib_per_group.units * 1024 / 1000 }
+pub fn Machine.mib(self) -> Int { @memory_groups * @mib_per_group() }
+pub fn Queue.limit_minutes(self) -> Int { @time_limit_hours.units * 60 / 100 }
