@@ -1,0 +1,51 @@
+// The researcher's command: a list of words, in which placeholders stand for one job's steps.
+import shlex
+
+pub type Word = Text
+  where not it.bytes.has(0), "can't hold a NUL",
+    not has_misspelled_placeholder(it),
+    "the placeholders are \{first_step}, \{last_step}, \{step_count} and \{restart_step}"
+
+// Each becomes the shell variable of the same name.
+type Placeholder = first_step | last_step | step_count | restart_step
+
+fn Placeholder.written(self) -> Text { "\{{@name}}" }
+
+// Other braces belong to the program, but a name that mentions a step was surely meant for us.
+fn has_misspelled_placeholder(word: Str) -> Bool {
+  word.split('{').list()[1..].any(part => {
+    (name, rest) = part.cut('}')
+    rest is not none
+      and name.bytes.all(byte => byte.is_letter() or byte is '_' | '-' | ' ')
+      and name.lower_ascii().contains("step")
+      and Placeholder.from_name(name) is none
+  })
+}
+
+pub fn says_where_to_stop(command: [Word]) -> Bool {
+  command.any(word => {
+    word.contains(Placeholder.last_step.written())
+      or word.contains(Placeholder.step_count.written())
+  })
+}
+
+// Returns the command as a line of shell, which expands nothing but the placeholders.
+pub fn shell_line(command: [Word]) -> Text { command.map(word => shell_word(word)).join(" ") }
+
+fn shell_word(word: Str) -> Text {
+  if word.is_empty() { return "''" }
+  var quoted = "", literal_start = 0
+  for at in 0..word.size {
+    placeholder = Placeholder.all.first_where(each => word.bytes[at..].starts_with(each.written()))
+      else continue
+    quoted.add(quote_part(word[literal_start..at]))
+    quoted.add("\"${placeholder.name}\"")
+    literal_start = at + placeholder.written().size
+  }
+
+  quoted + quote_part(word[literal_start..])
+}
+
+fn quote_part(part: Str) -> Text {
+  if part.is_empty() { "" } else { shlex.quote(part) }
+}

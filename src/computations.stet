@@ -1,0 +1,37 @@
+// What a researcher says about a computation.
+import json { Json }
+import ./commands { Word }
+import ./values { Count, Gib, Hours, Line, Name }
+
+pub type Steps = Int where it >= 1
+pub type Overhead = Int where 0 <= it <= 1_000_000
+
+// What differs from one cluster to the next.
+pub data Site { account: Name? = none, setup: List<Line> = [] }
+
+// Steps are numbered from 1, and work can be saved after each multiple of `checkpoint_every`.
+pub data Computation {
+  name: Name,
+  command: List<Word>,
+  processes: Count,
+  threads_per_process: Count = 1,
+  gib_per_process: Gib,
+  hours: Hours,
+  steps: Steps = 1,
+  checkpoint_every: Steps? = none,
+  overhead_minutes: Overhead = 0,  // Each job spends this on starting, restoring and saving.
+  clusters: Map<Text, Site> = Map(),
+}
+  where command.first() is some(program) and not program.is_empty(), "the command names no program",
+    (checkpoint_every else steps) <= steps, "checkpoint_every is above steps",
+    checkpoint_every is none or commands.says_where_to_stop(command),
+    "with checkpoints, the command needs \{last_step} or \{step_count}, or no job would stop at one"
+
+pub Computation is Json
+
+// Schedulers count whole MiB, so what's needed is rounded up.
+pub fn Computation.mib_per_process(self) -> Int { (@gib_per_process.units * 1024).ceil_div(1000) }
+
+pub fn Computation.seconds(self) -> Int { @hours.units * 36 }
+
+pub fn Computation.site(self, cluster: Str) -> Site { @clusters.get(cluster) else Site {} }

@@ -1,0 +1,30 @@
+const ocean: Str = embed "../examples/ocean.json"
+
+// Returns why the example is refused once `from` is replaced in it.
+fn refusal(from: Str, to: Str) -> Text {
+  _ = json.decode_strict<Computation>(ocean.replace(from, to)) catch e { return "{e}" }
+  "accepted"
+}
+
+test "a computation is read with its needs" {
+  computation = json.decode_strict<Computation>(ocean)
+  expect computation.mib_per_process() == 6144
+  expect computation.seconds() == 360_000
+  expect computation.site("aurora").account == "geo-42"
+  expect computation.site("boreas") == Site {}
+}
+
+test "the memory that's needed is rounded up" {
+  computation = json.decode_strict<Computation>(ocean)
+  expect Computation { ..computation, gib_per_process: 0.1 }.mib_per_process() == 103
+}
+
+test "a mistake in a computation is refused" {
+  expect refusal(`"processes": 50`, `"processes": 0`) == `"processes": must be 1 to 1000000000`
+  expect refusal(`"hours": 100`, `"hours": 0`) == `"hours": must be 0.01 to 1000000`
+  expect refusal(`"./ocean"`, `""`) == "the command names no program"
+  expect refusal(`"./ocean"`, `"a\u0000"`) == `"command[0]": can't hold a NUL`
+  expect refusal(`"steps": 10000,`, "") == "checkpoint_every is above steps"
+  expect refusal(`{restart_step}`, `{restore_step}`).starts_with(`"command[1]": the placeholders`)
+  expect refusal(`{last_step}`, `10000`).starts_with("with checkpoints, the command needs")
+}
