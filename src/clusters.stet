@@ -1,6 +1,6 @@
 // What a cluster's staff say about it: its machines, their memory groups, and its queues.
 import json { Json }
-import ./values { Count, Gib, Hours, Line, Name }
+import ./values { Count, Gib, Hours, Line, Mib, Name }
 
 pub type Scheduler = slurm | pbs
 
@@ -53,6 +53,11 @@ pub fn Cluster.machine_of(self, queue: Queue) -> Machine {
 pub fn Machine.cores(self) -> Int { @memory_groups * @cores_per_group }
 
 // Schedulers count whole MiB and minutes, so what's on offer is rounded down.
-pub fn Machine.mib_per_group(self) -> Int { @gib_per_group.units * 1024 / 1000 }
+pub fn Machine.mib_per_group(self) -> Mib {
+  claim result * 1000 <= @gib_per_group.units * 1024 < (result + 1) * 1000
+
+  @gib_per_group.units * 1024 / 1000
+}
+
 pub fn Machine.mib(self) -> Int { @memory_groups * @mib_per_group() }
 pub fn Queue.limit_minutes(self) -> Int { @time_limit_hours.units * 60 / 100 }

@@ -1,7 +1,7 @@
 // What a researcher says about a computation.
 import json { Json }
 import ./commands { Word }
-import ./values { Count, Gib, Hours, Line, Name }
+import ./values { Count, Gib, Hours, Line, Mib, Name }
 
 pub type Steps = Int where it >= 1
 pub type Overhead = Int where 0 <= it <= 1_000_000
@@ -30,7 +30,11 @@ pub data Computation {
 pub Computation is Json
 
 // Schedulers count whole MiB, so what's needed is rounded up.
-pub fn Computation.mib_per_process(self) -> Int { (@gib_per_process.units * 1024).ceil_div(1000) }
+pub fn Computation.mib_per_process(self) -> Mib {
+  claim (result - 1) * 1000 < @gib_per_process.units * 1024 <= result * 1000
+
+  (@gib_per_process.units * 1024).ceil_div(1000)
+}
 
 pub fn Computation.seconds(self) -> Int { @hours.units * 36 }
 
