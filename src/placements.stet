@@ -1,0 +1,138 @@
+// Puts each process on a machine, and each of its threads on a core.
+import ./clusters { Machine }
+import ./packing { Need }
+import ./shares
+import ./values { Count }
+
+// Processes that are spread evenly over some machines of one kind. Ranks, machines, memory groups
+// and cores are all numbered from 0.
+pub type Placement {
+  pub readonly machine: Machine,
+  pub readonly need: Need,
+  pub readonly processes: Count,
+  pub readonly machines: Count,
+}
+  // No machine is idle, and none is overfull.
+  claim @machines <= @processes <= @machines * packing.capacity(@machine, @need)
+
+// A process's place among those that share its pool of memory groups.
+data Seat { pool: Size, slot: Size }
+
+// A core, as its memory group and its position in that group.
+data Core { group: Size, index: Size }
+
+pub fn Placement.new(machine: Machine, need: Need, processes: Count, machines: Count) -> Placement {
+  proved require machines <= processes <= machines * packing.capacity(machine, need)
+
+  Placement { machine, need, processes, machines }
+}
+
+pub fn Placement.machine_of(self, rank: Size) -> Size {
+  require rank < @processes
+  claim result < @machines
+
+  shares.spot_of(@processes, @machines, rank).bin
+}
+
+pub fn Placement.processes_on(self, machine: Size) -> Size {
+  require machine < @machines
+  claim 1 <= result <= packing.capacity(@machine, @need)
+
+  shares.size_of(@processes, @machines, machine)
+}
+
+// The memory to ask for on each machine, which is what the fullest one needs.
+pub fn Placement.mib_per_machine(self) -> Int {
+  claim result <= @machine.mib()
+  claim every machine in 0..@machines { @processes_on(machine) * @need.mib <= result }
+
+  @processes_on(0) * @need.mib
+}
+
+fn Placement.seat_of(self, rank: Size) -> Seat {
+  require rank < @processes
+  claim result.pool < packing.pools(@machine, @need)
+  claim result.slot < packing.processes_per_pool(@machine, @need)
+
+  on_machine = shares.spot_of(@processes, @machines, rank)
+  pools = packing.pools(@machine, @need)
+  in_pool = shares.spot_of(@processes_on(on_machine.bin), pools, on_machine.position)
+  Seat { pool: in_pool.bin, slot: in_pool.position }
+}
+
+// Returns the first and last of the memory groups that a process runs in.
+pub fn Placement.groups_of(self, rank: Size) -> (Int, Int) {
+  require rank < @processes
+
+  span = packing.groups_per_pool(@machine, @need)
+  first = @seat_of(rank).pool * span
+  (first, first + span - 1)
+}
+
+// Returns the operating system's number for the core that a thread runs on.
+pub fn Placement.core_of(self, rank: Size, thread: Size) -> Size {
+  require rank < @processes, thread < @need.threads
+  claim result < @machine.cores()
+
+  number_of(@machine, core_at(@machine, @need, @seat_of(rank), thread))
+}
+
+fn core_at(machine: Machine, need: Need, seat: Seat, thread: Size) -> Core {
+  require seat.pool < packing.pools(machine, need), thread < need.threads
+  require seat.slot < packing.processes_per_pool(machine, need)
+  claim result.group < machine.memory_groups and result.index < machine.cores_per_group
+
+  span = packing.groups_per_pool(machine, need)
+  spot = shares.spot_of(need.threads, span, thread)
+  Core { group: seat.pool * span + spot.bin, index: seat.slot * need.threads + spot.position }
+}
+
+fn number_of(machine: Machine, core: Core) -> Size {
+  require core.group < machine.memory_groups, core.index < machine.cores_per_group
+  claim result < machine.cores()
+
+  match machine.core_numbering {
+    :blocks => core.group * machine.cores_per_group + core.index
+    :interleaved => core.index * machine.memory_groups + core.group
+  }
+}
+
+pub proof fn no_core_is_given_twice(
+  placement: Placement,
+  rank: Size,
+  thread: Size,
+  other_rank: Size,
+  other_thread: Size,
+) {
+  require rank < placement.processes, thread < placement.need.threads
+  require other_rank < placement.processes, other_thread < placement.need.threads
+  require rank != other_rank or thread != other_thread
+  claim placement.machine_of(rank) != placement.machine_of(other_rank)
+    or placement.core_of(rank, thread) != placement.core_of(other_rank, other_thread)
+}
+
+// Adding up the processes that are really put on a machine gives no more than is asked for.
+pub proof fn no_machine_runs_out_of_memory(placement: Placement, machine: Size) {
+  require machine < placement.machines
+  claim placement.ranks_on(machine, placement.processes) * placement.need.mib
+    <= placement.mib_per_machine()
+    <= placement.machine.mib()
+
+  ranks_are_consecutive(placement, machine, placement.processes)
+}
+
+// How many of the ranks below `end` are on a machine.
+spec fn Placement.ranks_on(self, machine: Int, end: Int) -> Int {
+  if end <= 0 or end > @processes { return 0 }
+  @ranks_on(machine, end - 1) + if @machine_of(end - 1) == machine { 1 } else { 0 }
+}
+
+proof fn ranks_are_consecutive(placement: Placement, machine: Size, end: Size) {
+  require machine < placement.machines, end <= placement.processes
+  claim placement.ranks_on(machine, end) == min(
+    max(end - shares.first_in(placement.processes, placement.machines, machine), 0),
+    placement.processes_on(machine),
+  )
+
+  if end > 0 { ranks_are_consecutive(placement, machine, end - 1) }
+}
