@@ -1,6 +1,6 @@
 // What a cluster's staff say about it: its machines, their memory groups, and its queues.
 import json { Json }
-import ./values { Count, Gib, Hours, Line, Mib, Name }
+import ./values { Count, Gib, Hours, Line, Mib, Minutes, Name }
 
 pub type Scheduler = slurm | pbs
 
@@ -60,4 +60,9 @@ pub fn Machine.mib_per_group(self) -> Mib {
 }
 
 pub fn Machine.mib(self) -> Int { @memory_groups * @mib_per_group() }
-pub fn Queue.limit_minutes(self) -> Int { @time_limit_hours.units * 60 / 100 }
+
+pub fn Queue.limit_minutes(self) -> Minutes {
+  claim result * 100 <= @time_limit_hours.units * 60 < (result + 1) * 100
+
+  @time_limit_hours.units * 60 / 100
+}

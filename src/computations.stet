@@ -1,7 +1,7 @@
 // What a researcher says about a computation.
 import json { Json }
 import ./commands { Word }
-import ./values { Count, Gib, Hours, Line, Mib, Name }
+import ./values { Count, Gib, Hours, Line, Mib, Name, Seconds }
 
 pub type Steps = Int where it >= 1
 pub type Overhead = Int where 0 <= it <= 1_000_000
@@ -36,6 +36,10 @@ pub fn Computation.mib_per_process(self) -> Mib {
   (@gib_per_process.units * 1024).ceil_div(1000)
 }
 
-pub fn Computation.seconds(self) -> Int { @hours.units * 36 }
+pub fn Computation.seconds(self) -> Seconds {
+  claim result * 100 == @hours.units * 3600
+
+  @hours.units * 36
+}
 
 pub fn Computation.site(self, cluster: Str) -> Site { @clusters.get(cluster) else Site {} }

@@ -9,6 +9,8 @@ pub type Thousandths = Decimal(3)
 pub type Hours = Hundredths where 0.01 <= it <= 1_000_000
 pub type Gib = Thousandths where 0.001 <= it <= 1_000_000_000
 pub type Mib = Int where 1 <= it <= 1_024_000_000_000
+pub type Minutes = Int where 0 <= it <= 60_000_000
+pub type Seconds = Int where 1 <= it <= 3_600_000_000
 
 // Names go into file names and scheduler directives, where nothing can be quoted.
 pub type Name = Text

@@ -1,0 +1,104 @@
+// Divides a run into jobs that each fit a time limit.
+import ./computations { Overhead, Steps }
+import ./values { Minutes, Seconds }
+
+// A run that can't be divided has its only checkpoint at its last step.
+pub data Work {
+  steps: Steps,
+  checkpoint_every: Steps,
+  seconds: Seconds,
+  overhead_minutes: Overhead,
+}
+
+// The steps from `first` to `last`, both included.
+pub data Job { first: Steps, last: Steps, minutes: Int }
+
+// Every job but the last does `stride` steps, and the last does the rest. That can be more than
+// `stride`, since the run's end needn't be a checkpoint.
+pub type Chain {
+  pub readonly work: Work,
+  pub readonly limit_minutes: Minutes,
+  pub readonly jobs: Steps,
+  stride: Steps,
+}
+  claim (@jobs - 1) * @stride < @work.steps
+  claim is_enough(@work, @limit_minutes, @work.steps - (@jobs - 1) * @stride)
+  claim @jobs == 1 or @stride % @work.checkpoint_every == 0
+  claim is_enough(@work, @limit_minutes, @stride)
+
+// Whether a job of this many minutes has time for its overhead and for this many steps.
+pub spec fn is_enough(work: Work, minutes: Int, steps: Int) -> Bool {
+  steps * work.seconds <= (minutes - work.overhead_minutes) * 60 * work.steps
+}
+
+pub fn Work.minutes_for(self, steps: Steps) -> Int {
+  require steps <= @steps
+  claim is_enough(self, result, steps) and not is_enough(self, result - 1, steps)
+
+  seconds = @seconds.mul_div(steps, @steps, :ceiling) else never
+  @overhead_minutes + seconds.ceil_div(60)
+}
+
+// The least that a job can do: reach the first checkpoint, or else the end.
+pub fn Work.shortest_job(self) -> Steps { min(@checkpoint_every, @steps) }
+
+fn Work.steps_within(self, minutes: Minutes) -> Int {
+  claim 0 <= result <= @steps
+  claim result == 0 or is_enough(self, minutes, result)
+  claim result == @steps or not is_enough(self, minutes, result + 1)
+
+  if minutes <= @overhead_minutes { return 0 }
+  available = (minutes - @overhead_minutes) * 60
+  if available >= @seconds { return @steps }
+  @steps.mul_div(available, @seconds, :floor) else never
+}
+
+// Returns the chain with the fewest jobs, or none if the limit is too short for any.
+pub fn divide(work: Work, limit_minutes: Minutes) -> Chain? {
+  claim (result is not none) == is_enough(work, limit_minutes, work.shortest_job())
+  claim if result is some(chain) { chain.work == work and chain.limit_minutes == limit_minutes }
+  claim if result is some(chain) {
+    (chain.jobs == 1) == is_enough(work, limit_minutes, work.steps)
+  }
+
+  most = work.steps_within(limit_minutes)
+  if most == work.steps {
+    return Chain { work, limit_minutes, jobs: 1, stride: work.steps }
+  }
+
+  if most < work.checkpoint_every { return none }
+  stride = most / work.checkpoint_every * work.checkpoint_every
+  Chain { work, limit_minutes, jobs: 1 + (work.steps - most).ceil_div(stride), stride }
+}
+
+// Jobs are numbered from 1.
+pub fn Chain.job(self, number: Int) -> Job {
+  require 1 <= number <= @jobs
+  claim result.first <= result.last
+  claim if number == 1 { result.first == 1 }
+  claim if number == @jobs {
+    result.last == @work.steps
+  } else {
+    result.last % @work.checkpoint_every == 0
+  }
+
+  claim is_enough(@work, result.minutes, result.last - result.first + 1)
+  claim 1 <= result.minutes <= @limit_minutes
+
+  done = (number - 1) * @stride
+  last = if number == @jobs { @work.steps } else { done + @stride }
+  Job { first: done + 1, last, minutes: @work.minutes_for(last - done) }
+}
+
+// The time that all of the jobs ask for.
+pub fn Chain.minutes(self) -> Int { (@jobs - 1) * @job(1).minutes + @job(@jobs).minutes }
+
+pub proof fn each_job_starts_where_the_last_one_stopped(chain: Chain, number: Int) {
+  require 1 <= number < chain.jobs
+  claim chain.job(number + 1).first == chain.job(number).last + 1
+}
+
+pub proof fn no_step_is_done_twice(chain: Chain, earlier: Int, later: Int) {
+  require 1 <= earlier < later <= chain.jobs
+  claim chain.job(earlier).last < chain.job(later).first
+}
