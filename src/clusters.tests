@@ -1,18 +1,18 @@
-const aurora: Str = embed "../examples/aurora.json"
-const boreas: Str = embed "../examples/boreas.json"
+import ./samples { aurora_json, boreas_json }
 
 // Returns why the example is refused once `from` is replaced in it.
 fn refusal(from: Str, to: Str) -> Text {
-  _ = json.decode_strict<Cluster>(aurora.replace(from, to)) catch e { return "{e}" }
+  _ = json.decode_strict<Cluster>(aurora_json.replace(from, to)) catch e { return "{e}" }
   "accepted"
 }
 
 test "a cluster is read with its machines and queues" {
-  cluster = json.decode_strict<Cluster>(aurora)
+  cluster = json.decode_strict<Cluster>(aurora_json)
   expect cluster.queues.map(queue => queue.limit_minutes()) == [30, 1440, 10_080, 2880]
   expect cluster.queues.map(queue => cluster.machine_of(queue).cores()) == [64, 64, 64, 64]
   expect cluster.machine_of(cluster.queues[3]).mib() == 2_048_000
-  expect json.decode_strict<Cluster>(boreas).machines.get("compute")?.core_numbering == :interleaved
+  expect json.decode_strict<Cluster>(boreas_json).machines.get("compute")?.core_numbering
+    == :interleaved
 }
 
 test "memory and time on offer are rounded down" {

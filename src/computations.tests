@@ -1,13 +1,13 @@
-const ocean: Str = embed "../examples/ocean.json"
+import ./samples { ocean_json }
 
 // Returns why the example is refused once `from` is replaced in it.
 fn refusal(from: Str, to: Str) -> Text {
-  _ = json.decode_strict<Computation>(ocean.replace(from, to)) catch e { return "{e}" }
+  _ = json.decode_strict<Computation>(ocean_json.replace(from, to)) catch e { return "{e}" }
   "accepted"
 }
 
 test "a computation is read with its needs" {
-  computation = json.decode_strict<Computation>(ocean)
+  computation = json.decode_strict<Computation>(ocean_json)
   expect computation.mib_per_process() == 6144
   expect computation.seconds() == 360_000
   expect computation.site("aurora").account == "geo-42"
@@ -15,7 +15,7 @@ test "a computation is read with its needs" {
 }
 
 test "the memory that's needed is rounded up" {
-  computation = json.decode_strict<Computation>(ocean)
+  computation = json.decode_strict<Computation>(ocean_json)
   expect Computation { ..computation, gib_per_process: 0.1 }.mib_per_process() == 103
 }
 

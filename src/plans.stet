@@ -1,0 +1,135 @@
+// Tries a computation in each queue, and chooses the cheapest that fits.
+import ./chains { Chain, Work }
+import ./clusters { Cluster, Machine, Queue }
+import ./computations { Computation }
+import ./packing { Need }
+import ./placements { Placement }
+import ./values { Count }
+
+pub type Plan {
+  pub readonly queue: Queue,
+  pub readonly placement: Placement,
+  pub readonly chain: Chain,
+  pub readonly core_minutes: Int,
+}
+  claim allows_machines(@queue, @placement.machine, @placement.machines)
+  claim @chain.limit_minutes == @queue.limit_minutes() and @chain.jobs <= @queue.max_jobs
+  // A job has its machines to itself, so it pays for their idle cores too.
+  claim @core_minutes == @placement.machines * @placement.machine.cores() * @chain.minutes()
+
+pub type Misfit =
+  | too_few_cores(has: Int)
+  | too_little_memory(has_mib: Int)
+  | too_few_machines(needed: Int, allowed: Int)
+  | too_few_processes(min_machines: Int)
+  | too_little_time(needed_minutes: Int)
+  | too_many_jobs(needed: Int)
+  | too_large_to_price
+
+pub type Verdict = fits(Plan) | refused(Misfit)
+
+// The exact charge, in sixty-millionths of the cluster's unit.
+pub fn Plan.cost(self) -> i128 { i128(@core_minutes) * @queue.price_per_core_hour.units }
+
+pub fn need_of(computation: Computation) -> Need {
+  Need { threads: computation.threads_per_process, mib: computation.mib_per_process() }
+}
+
+pub fn work_of(computation: Computation) -> Work {
+  Work {
+    steps: computation.steps,
+    checkpoint_every: computation.checkpoint_every else computation.steps,
+    seconds: computation.seconds(),
+    overhead_minutes: computation.overhead_minutes,
+  }
+}
+
+spec fn allows_machines(queue: Queue, machine: Machine, machines: Int) -> Bool {
+  queue.min_machines <= machines <= machine.count and machines <= (queue.max_machines else machines)
+}
+
+// Whether the processes can run on this many machines, and leave none of them idle.
+spec fn can_use(computation: Computation, queue: Queue, machine: Machine, machines: Int) -> Bool {
+  allows_machines(queue, machine, machines)
+    and machines <= computation.processes
+    and computation.processes <= machines * packing.capacity(machine, need_of(computation))
+}
+
+// Uses as few machines as the queue allows, since each is charged in full.
+fn place(computation: Computation, queue: Queue, machine: Machine) -> Placement {
+  claim if succeeds { can_use(computation, queue, machine, result.machines) }
+  claim every machines: Count {
+    if can_use(computation, queue, machine, machines) { succeeds and result.machines <= machines }
+  }
+
+  need = need_of(computation)
+  if need.threads > machine.cores() { fail Misfit.too_few_cores(machine.cores()) }
+  if need.mib > machine.mib() { fail Misfit.too_little_memory(machine.mib()) }
+
+  processes = computation.processes
+  needed = max(processes.ceil_div(packing.capacity(machine, need)), queue.min_machines)
+  allowed = min(machine.count, queue.max_machines else machine.count)
+  if needed > allowed { fail Misfit.too_few_machines(needed, allowed) }
+  if needed > processes { fail Misfit.too_few_processes(queue.min_machines) }
+  Placement(machine, need, processes, needed)
+}
+
+pub fn consider(computation: Computation, queue: Queue, machine: Machine) -> Verdict {
+  claim if result is :fits(plan) {
+    plan.queue == queue
+      and plan.placement.machine == machine
+      and plan.placement.processes == computation.processes
+      and plan.placement.need == need_of(computation)
+      and plan.chain.work == work_of(computation)
+  }
+
+  claim every machines: Count {
+    if can_use(computation, queue, machine, machines)
+        and chains.divide(work_of(computation), queue.limit_minutes()) is some(chain)
+        and chain.jobs <= queue.max_jobs
+        and machines * machine.cores() * chain.minutes() <= Int.max_value() {
+      result is :fits(plan) and plan.placement.machines <= machines
+    }
+  }
+
+  placement = place(computation, queue, machine) catch misfit { return :refused(misfit) }
+  work = work_of(computation)
+  chain = chains.divide(work, queue.limit_minutes())
+    else return :refused(:too_little_time(work.minutes_for(work.shortest_job())))
+  if chain.jobs > queue.max_jobs { return :refused(:too_many_jobs(chain.jobs)) }
+  core_minutes = (placement.machines * machine.cores()).checked_mul(chain.minutes())
+    else return :refused(:too_large_to_price)
+  :fits(Plan { queue, placement, chain, core_minutes })
+}
+
+pub fn verdict(computation: Computation, cluster: Cluster, queue: Queue) -> Verdict {
+  consider(computation, queue, cluster.machine_of(queue))
+}
+
+// Each job of a chain waits in the queue again, so fewer jobs break a tie.
+pub fn Plan.is_better_than(self, other: Plan) -> Bool {
+  (@cost(), @chain.jobs) < (other.cost(), other.chain.jobs)
+}
+
+// Of equally good queues, this takes the first.
+pub fn cheapest(computation: Computation, cluster: Cluster) -> Plan? {
+  claim every queue in cluster.queues {
+    if verdict(computation, cluster, queue) is :fits(other) {
+      result is some(chosen) and chosen.cost() <= other.cost()
+    }
+  }
+
+  claim if result is some(chosen) {
+    cluster.queues.has(chosen.queue)
+      and verdict(computation, cluster, chosen.queue) == :fits(chosen)
+  }
+
+  var best: Plan? = none
+  for queue in cluster.queues {
+    :fits(plan) = verdict(computation, cluster, queue) else continue
+    if best is some(so_far) and not plan.is_better_than(so_far) { continue }
+    best = plan
+  }
+
+  best
+}

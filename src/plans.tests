@@ -1,0 +1,184 @@
+import ./clusters { Price }
+import ./computations { Overhead, Steps }
+import ./samples { aurora, boreas, ocean }
+import ./values { Gib, Hours }
+
+// Returns the chosen queue, and how many machines and jobs it takes.
+fn choice(computation: Computation, cluster: Cluster) -> (Text, Int, Int)? {
+  plan = try cheapest(computation, cluster)
+  (Text(plan.queue.name), Int(plan.placement.machines), Int(plan.chain.jobs))
+}
+
+fn misfit(computation: Computation, cluster: Cluster, queue_name: Str) -> Misfit? {
+  queue = cluster.queues.first_where(queue => queue.name == queue_name) else panic("no such queue")
+  if verdict(computation, cluster, queue) is :refused(misfit) { misfit } else { none }
+}
+
+test "a chain in a cheap queue beats one job in a dear one" {
+  expect choice(ocean(), aurora()) == ("day", 4, 5)
+  expect cheapest(ocean(), aurora())?.core_minutes == 4 * 64 * (6000 + 5 * 10)
+}
+
+test "one job wins if it can't be divided, or if restarting costs more than it saves" {
+  expect choice(Computation { ..ocean(), checkpoint_every: none }, aurora()) == ("week", 4, 1)
+  expect choice(Computation { ..ocean(), overhead_minutes: 700 }, aurora()) == ("week", 4, 1)
+}
+
+test "dear machines win if far fewer of them are needed" {
+  expect choice(Computation { ..ocean(), processes: 16, gib_per_process: 121 }, aurora())
+    == ("bigmem", 1, 3)
+}
+
+test "processes are spread out to meet a queue's minimum" {
+  expect choice(ocean(), boreas()) == ("normal", 5, 3)
+  expect choice(Computation { ..ocean(), processes: 300 }, boreas()) == ("wide", 32, 10)
+}
+
+test "a tie goes to fewer jobs, and then to the first queue" {
+  free = aurora().queues.map(queue => Queue { ..queue, price_per_core_hour: 0 })
+  cluster = Cluster { ..aurora(), queues: free }
+  expect choice(ocean(), cluster) == ("week", 4, 1)
+  expect choice(Computation { ..ocean(), hours: 1 }, cluster) == ("day", 4, 1)
+}
+
+test "each misfit has its reason" {
+  small = Computation { ..ocean(), processes: 1 }
+  expect misfit(Computation { ..small, threads_per_process: 65 }, aurora(), "day")
+    == :too_few_cores(64)
+  expect misfit(Computation { ..small, gib_per_process: 240.001 }, aurora(), "day")
+    == :too_little_memory(245_760)
+  expect misfit(ocean(), aurora(), "debug") == :too_few_machines(4, 2)
+  expect misfit(Computation { ..small, processes: 6401 }, aurora(), "day")
+    == :too_few_machines(401, 400)
+  expect misfit(small, boreas(), "wide") == :too_few_processes(32)
+  expect misfit(small, boreas(), "short") == :too_little_time(160)
+  expect misfit(Computation { ..small, hours: 0.5 }, aurora(), "debug") == :too_many_jobs(2)
+  expect choice(Computation { ..small, threads_per_process: 65 }, aurora()) is none
+}
+
+test "a charge too large to count is refused, and doesn't overflow" {
+  most = 1_000_000_000
+  machine = Machine { count: most, memory_groups: 1, cores_per_group: 65_535, gib_per_group: 6 }
+  computation = Computation { ..ocean(), processes: most, hours: 6000 }
+  queue = Queue { ..aurora().queues[2], max_machines: none }
+  expect consider(computation, queue, machine) == :refused(:too_large_to_price)
+}
+
+test "no size of computation, machine or queue overflows" (
+  machine: Machine,
+  processes: Count,
+  threads_per_process: Count,
+  gib_per_process: Gib,
+  hours: Hours,
+  steps: Steps,
+  interval: Steps,
+  overhead_minutes: Overhead,
+  time_limit_hours: Hours,
+  price_per_core_hour: Price,
+  max_jobs: Count,
+) {
+  computation = Computation {
+    ..ocean(),
+    processes,
+    threads_per_process,
+    gib_per_process,
+    hours,
+    steps,
+    checkpoint_every: min(interval, steps),
+    overhead_minutes,
+  }
+
+  queue = Queue { name: "q", machine: "m", time_limit_hours, price_per_core_hour, max_jobs }
+  :fits(plan) = consider(computation, queue, machine) else return
+  expect plan.cost() >= 0
+}
+
+type Few = Int where 1 <= it <= 4
+type Several = Int where 1 <= it <= 12
+
+// A queue and its machines, in whole GiB, hours and units of charge.
+data Offer {
+  groups: Few,
+  cores: Few,
+  gib: Few,
+  machines: Several,
+  least: Few,
+  hours: Several,
+  price: Few,
+}
+
+// A computation whose steps take an hour each, and whose jobs take an hour more.
+data Request { processes: Several, threads: Few, gib: Few, steps: Several, interval: Few }
+
+// Fills machines and jobs one at a time, and returns the charge if everything fitted.
+fn plain_charge(request: Request, offer: Offer) -> Int? {
+  var per_machine = 0, cores = 0, gib = 0
+  for _ in 0..offer.groups {
+    cores += offer.cores
+    gib += offer.gib
+    if cores < request.threads or gib < request.gib { continue }
+    while cores >= request.threads and gib >= request.gib {
+      per_machine += 1
+      cores -= request.threads
+      gib -= request.gib
+    }
+
+    cores = 0
+    gib = 0
+  }
+
+  var machines = Int(offer.least)
+  while machines * per_machine < request.processes and machines <= offer.machines { machines += 1 }
+  if machines > offer.machines or machines > request.processes { return none }
+
+  var done = 0, hours = 0
+  while done < request.steps {
+    var end = min(done + offer.hours - 1, request.steps)
+    while end < request.steps and end % request.interval != 0 { end -= 1 }
+    if end == done { return none }
+    hours += 1 + end - done
+    done = end
+  }
+
+  machines * offer.groups * offer.cores * hours * offer.price
+}
+
+test "the chosen queue and its charge match a plain model's" (
+  request: Request,
+  offers: [Offer; 4],
+) {
+  var machines = Map<Text, Machine>(), queues = List<Queue>()
+  for index, offer in offers {
+    machines["m{index}"] = Machine {
+      count: offer.machines,
+      memory_groups: offer.groups,
+      cores_per_group: offer.cores,
+      gib_per_group: Gib(offer.gib),
+    }
+
+    queues.push(Queue {
+      name: "q{index}",
+      machine: "m{index}",
+      time_limit_hours: Hours(offer.hours),
+      price_per_core_hour: Price(offer.price),
+      min_machines: offer.least,
+    })
+  }
+
+  computation = Computation {
+    ..ocean(),
+    processes: request.processes,
+    threads_per_process: request.threads,
+    gib_per_process: Gib(request.gib),
+    hours: Hours(request.steps),
+    steps: request.steps,
+    checkpoint_every: min(request.interval, request.steps),
+    overhead_minutes: 60,
+  }
+
+  expect cheapest(computation, Cluster { ..aurora(), machines, queues }).map(plan => plan.cost())
+    == offers
+      .filter_map(offer => plain_charge(request, offer))
+      .min()
+      .map(charge => i128(charge) * 60_000_000)
+}
