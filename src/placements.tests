@@ -1,5 +1,4 @@
 import ./clusters { CoreNumbering }
-import ./values { Gib }
 
 type Few = Int where 1 <= it <= 6
 type Several = Int where 1 <= it <= 40

@@ -28,7 +28,10 @@ pub type Misfit =
 
 pub type Verdict = fits(Plan) | refused(Misfit)
 
-// The exact charge, in sixty-millionths of the cluster's unit.
+// A price is in millionths of the cluster's unit for an hour, and time is in minutes.
+pub const cost_per_unit = 60_000_000
+
+// The exact charge, of which `cost_per_unit` make one unit.
 pub fn Plan.cost(self) -> i128 { i128(@core_minutes) * @queue.price_per_core_hour.units }
 
 pub fn need_of(computation: Computation) -> Need {

@@ -1,0 +1,8 @@
+#!/bin/sh
+# Runs the built program on the examples. It starts in an empty folder.
+set -eu
+project=$(dirname "$0")/..
+
+"$PROGRAM" "$project/examples/ocean.json" "$project/examples/aurora.json" \
+  "$project/examples/boreas.json" > estimate
+diff "$project/test/expected/ocean.txt" estimate
