@@ -1,6 +1,7 @@
-// jobkit COMPUTATION CLUSTER...
+// jobkit COMPUTATION CLUSTER... [--out FOLDER]
 //
-// Reads the descriptions, plans the computation on each cluster, and prints the estimates.
+// Reads the descriptions, plans the computation on each cluster, prints the estimates, and saves
+// the kits.
 import cli
 import io
 import json { Json }
@@ -8,6 +9,7 @@ import system
 import ./clusters { Cluster }
 import ./computations { Computation }
 import ./estimates { Outcome }
+import ./kits
 import ./plans
 
 type Files = List<cli.File> where it.size > 0
@@ -16,9 +18,12 @@ type Files = List<cli.File> where it.size > 0
 data Options {
   computation: cli.File,  // the researcher's description, in JSON
   clusters: Files,        // the staff's description of each cluster, in JSON
+  out: cli.File?,         // write the job scripts and core maps to this new folder
 }
 
-Options is cli.Cli { computation as "COMPUTATION", clusters as "CLUSTER" }
+Options is cli.Cli {
+  computation as "COMPUTATION", clusters as "CLUSTER", out as "-o --out FOLDER"
+}
 
 // The ways that a run can fail.
 type Failure = nothing_fits | bad_input(Text) | write_failed(Text)
@@ -50,6 +55,12 @@ fn print(text: Str) {
   }
 }
 
+fn save_kits(folder: cli.File, computation: Computation, outcomes: [Outcome]) {
+  kits.save(folder.path(), computation, outcomes) catch e {
+    fail Failure.write_failed("can't write {folder.text()}: {e}")
+  }
+}
+
 fn run(options: Options) {
   computation = read_description<Computation>(options.computation)
   outcomes = read_clusters(options.clusters).map(cluster => {
@@ -58,6 +69,7 @@ fn run(options: Options) {
 
   print(estimates.report(computation, outcomes))
   if outcomes.all(outcome => outcome.plan is none) { fail Failure.nothing_fits }
+  if options.out is some(folder) { save_kits(folder, computation, outcomes) }
 }
 
 // Prints the message on standard error, with any control characters escaped, and returns the code.

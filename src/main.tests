@@ -1,5 +1,7 @@
 // These tests run the real main on a simulated machine.
-import server/scenarios { CommandResult, run_command, start_command, write_file }
+import server/scenarios {
+  CommandResult, check_all_or_nothing, read_file, run_command, start_command, write_file,
+}
 import ./samples { aurora_json, boreas_json, ocean_json }
 
 const ocean_estimate: Str = embed "../test/expected/ocean.txt"
@@ -74,6 +76,56 @@ test "a damaged description is planned or refused, and never crashes the program
     write_file(if damages_cluster { "aurora" } else { "ocean" }, contents)
     expect run_command("ocean aurora").exit_code is 0 | 1 | 2
   })
+}
+
+test "a kit has its estimate and its core map" with scenarios {
+  with_tool(() => {
+    write_file("three", ocean_json.replace(`"processes": 50`, `"processes": 3`))
+    expect run_command("three aurora boreas --out kits").exit_code == 0
+    expect read_file("kits/aurora/estimate.txt") == run_command("three aurora").stdout
+    heading = "rank\tmachine\tmemory_groups\tcores\n"
+    expect read_file("kits/aurora/core-map.tsv")
+      == "{heading}0\t0\t0\t0-3\n1\t0\t0\t4-7\n2\t0\t1\t32-35\n"
+    expect read_file("kits/boreas/core-map.tsv")
+      == "{heading}0\t0\t0\t0,2,4,6\n1\t0\t0\t8,10,12,14\n2\t0\t1\t1,3,5,7\n"
+  })
+}
+
+test "a cluster where nothing fits gets no kit" with scenarios {
+  with_tool(() => {
+    write_file("wide", ocean_json.replace(`"threads_per_process": 4`, `"threads_per_process": 49`))
+    expect run_command("wide boreas --out kits").exit_code == 1
+    expect run_command("wide aurora boreas --out kits").exit_code == 0
+    expect read_file("kits/aurora/estimate.txt") is not none
+    expect read_file("kits/boreas/estimate.txt") is none
+  })
+}
+
+test "files that are already there are left alone" with scenarios {
+  with_tool(() => {
+    expect run_command("ocean aurora --out kits").exit_code == 0
+    before = read_file("kits/aurora/core-map.tsv")
+    again = run_command("ocean boreas --out kits")
+    expect (again.exit_code, again.stderr) == (3, "jobkit: can't write kits: it already exists\n")
+    expect read_file("kits/aurora/core-map.tsv") == before
+    expect run_command("ocean aurora --out ocean").exit_code == 3
+    expect read_file("ocean") == ocean_json
+  })
+}
+
+test "of two runs that write the same folder at once, one wins whole" with scenarios {
+  with_tool(() => {
+    first = start_command("ocean aurora --out kits")
+    second = start_command("ocean boreas --out kits")
+    codes = [first.wait_for_exit(1m), second.wait_for_exit(1m)]
+    expect codes == [0, 3] or codes == [3, 0]
+    expect (read_file("kits/aurora/core-map.tsv") is not none) == (codes[0] == 0)
+    expect (read_file("kits/boreas/core-map.tsv") is not none) == (codes[1] == 0)
+  })
+}
+
+test "whatever fails, the kits are written whole or not at all" with scenarios {
+  with_tool(() => check_all_or_nothing("ocean boreas --out kits"))
 }
 
 test "a reader that goes away ends the tool with 141" with scenarios {

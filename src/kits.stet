@@ -1,0 +1,33 @@
+// Saves the kits: one folder for each cluster where the computation fits.
+import file_trees { TreeWriter }
+import system
+import ./computations { Computation }
+import ./core_maps
+import ./estimates { Outcome }
+
+// The folder appears whole or not at all. It never replaces an earlier kit, since jobs that are
+// still waiting will read theirs when they start.
+pub fn save(folder: Path, computation: Computation, outcomes: [Outcome]) {
+  options = system.TreeOptions {
+    max_total_bytes: Size.largest(),
+    max_entries: Size.largest(),
+    mode: 0o666,
+    allow_executable: true,
+    allow_empty_target: true,
+  }
+
+  file_trees.save_tree_with(folder, options, tree => {
+    for outcome in outcomes { add_kit(edit tree, computation, outcome) }
+  })
+}
+
+fn add_kit(edit tree: TreeWriter, computation: Computation, outcome: Outcome) {
+  plan = outcome.plan else return
+  kit = outcome.cluster.name
+  tree.add_folder(kit)
+  tree.add_file("{kit}/estimate.txt", fill: add => add(estimates.estimate(computation, outcome)))
+  tree.add_file("{kit}/core-map.tsv", fill: add => {
+    add(core_maps.heading)
+    for rank in 0..plan.placement.processes { add(core_maps.row(plan.placement, rank)) }
+  })
+}
