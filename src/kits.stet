@@ -4,6 +4,7 @@ import system
 import ./computations { Computation }
 import ./core_maps
 import ./estimates { Outcome }
+import ./scripts
 
 // The folder appears whole or not at all. It never replaces an earlier kit, since jobs that are
 // still waiting will read theirs when they start.
@@ -30,4 +31,14 @@ fn add_kit(edit tree: TreeWriter, computation: Computation, outcome: Outcome) {
     add(core_maps.heading)
     for rank in 0..plan.placement.processes { add(core_maps.row(plan.placement, rank)) }
   })
+
+  add_script(edit tree, "{kit}/process.sh", scripts.process(computation, outcome.cluster))
+  for number in 1..=plan.chain.jobs {
+    script = scripts.job(computation, outcome.cluster, plan, number)
+    add_script(edit tree, "{kit}/job-{number}.sh", script)
+  }
+}
+
+fn add_script(edit tree: TreeWriter, name: Str, script: Str) {
+  tree.add_file(name, 0o777, add => add(script))
 }

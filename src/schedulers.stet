@@ -1,0 +1,83 @@
+// All that differs between Slurm and PBS.
+import ./chains { Job }
+import ./clusters { Scheduler }
+import ./placements { Placement }
+import ./plans { Plan }
+
+// Returns the lines that ask the scheduler for a job's machines, memory and time. A job is never
+// restarted automatically, as that would repeat steps.
+pub fn directives(scheduler: Scheduler, plan: Plan, job: Job, name: Str, account: Str?) -> Text {
+  placement = plan.placement
+  time = "{(job.minutes / 60).zero_pad(2)}:{(job.minutes % 60).zero_pad(2)}:00"
+  var options: List<Text> = match scheduler {
+    :slurm => [
+      "--job-name={name}",
+      "--partition={plan.queue.name}",
+      "--nodes={placement.machines}",
+      "--ntasks={placement.processes}",
+      "--exclusive",
+      "--mem={placement.mib_per_machine()}M",
+      "--time={time}",
+      "--no-requeue",
+      "--output={name}.%j.log",
+    ]
+    :pbs => [
+      "-N {name}",
+      "-q {plan.queue.name}",
+      "-l select={pbs_chunks(placement)}",
+      "-l place=scatter:excl",
+      "-l walltime={time}",
+      "-r n",
+      "-j oe",
+    ]
+  }
+
+  // Both schedulers spell this option the same way.
+  if account is some(charged) { options.push("-A {charged}") }
+  for option in plan.queue.directives { options.push(option) }
+  options.map(option => "{directive_prefix(scheduler)} {option}\n").join("")
+}
+
+// PBS is told how many processes each machine runs, in a chunk for each run of equal machines.
+fn pbs_chunks(placement: Placement) -> Text {
+  fuller = placement.processes % placement.machines
+  rest = pbs_chunk(placement, fuller, placement.machines - fuller)
+  if fuller == 0 { rest } else { "{pbs_chunk(placement, 0, fuller)}+{rest}" }
+}
+
+fn pbs_chunk(placement: Placement, first_machine: Size, machines: Int) -> Text {
+  processes = "mpiprocs={placement.processes_on(first_machine)}:ompthreads={placement.need.threads}"
+  "{machines}:ncpus={placement.machine.cores()}:{processes}:mem={placement.mib_per_machine()}mb"
+}
+
+table directive_prefix(scheduler: Scheduler) -> Str {
+  :slurm => "#SBATCH"
+  :pbs   => "#PBS"
+}
+
+// The folder that the job was submitted from.
+pub table work_folder(scheduler: Scheduler) -> Str {
+  :slurm => `"$SLURM_SUBMIT_DIR"`
+  :pbs   => `"$PBS_O_WORKDIR"`
+}
+
+// A command that prints the job's machines, one on each line. It may repeat them.
+pub table list_machines(scheduler: Scheduler) -> Str {
+  :slurm => `scontrol show hostnames "$SLURM_JOB_NODELIST"`
+  :pbs   => `cat "$PBS_NODEFILE"`
+}
+
+// The start of a command that runs each rank on its line of the file $hosts.
+pub fn launcher(scheduler: Scheduler, processes: Int) -> Text {
+  match scheduler {
+    :slurm => `SLURM_HOSTFILE="$hosts" srun`
+      + " --ntasks={processes} --distribution=arbitrary --cpu-bind=none --kill-on-bad-exit=1"
+    :pbs => `mpiexec -machinefile "$hosts"` + " -n {processes}"
+  }
+}
+
+// Where a process finds its rank. Under PBS, that depends on whose mpiexec started it.
+pub table rank(scheduler: Scheduler) -> Str {
+  :slurm => `$SLURM_PROCID`
+  :pbs   => `${OMPI_COMM_WORLD_RANK:-${PMI_RANK:-$PMIX_RANK}}`
+}

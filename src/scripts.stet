@@ -1,0 +1,49 @@
+// Writes a kit's shell scripts. The parts that never change are in shell/.
+import ./clusters { Cluster }
+import ./commands
+import ./computations { Computation }
+import ./plans { Plan }
+import ./schedulers
+
+const find_hosts: Str = embed "shell/hosts.sh"
+const find_cores: Str = embed "shell/process.sh"
+
+// A job runs in a login shell, because that's where `module` is defined.
+pub fn job(computation: Computation, cluster: Cluster, plan: Plan, number: Int) -> Text {
+  scheduler = cluster.scheduler
+  site = computation.site(cluster.name)
+  part = plan.chain.job(number)
+  name = "{computation.name}-{number}"
+  setup = (cluster.setup + site.setup).map(line => "{line}\n").join("")
+  """
+    #!/bin/bash -l
+    {schedulers.directives(scheduler, plan, part, name, site.account)}
+    # Job {number} of {plan.chain.jobs} runs steps {part.first} to {part.last}.
+    set -e
+    : "$\{JOBKIT_DIR:?start this job with submit.sh}"
+    cd {schedulers.work_folder(scheduler)}
+    {setup}
+    machines={plan.placement.machines}
+    list_machines() \{ {schedulers.list_machines(scheduler)}; }
+
+    {find_hosts}
+    {schedulers.launcher(scheduler, plan.placement.processes)} \\
+      sh "$JOBKIT_DIR/process.sh" {part.first} {part.last}
+
+    """
+}
+
+// The command is kept here, and not in each job, so that no launcher can take one of its words,
+// such as `:`, for its own.
+pub fn process(computation: Computation, cluster: Cluster) -> Text {
+  """
+    #!/bin/sh
+    # usage: process.sh FIRST_STEP LAST_STEP
+    # A job starts this once for each process, which it pins to that rank's cores in the core map.
+    set -eu
+    rank={schedulers.rank(cluster.scheduler)}
+    threads={computation.threads_per_process}
+    {find_cores}exec taskset -c "$cores" {commands.shell_line(computation.command)}
+
+    """
+}
