@@ -81,3 +81,10 @@ pub table rank(scheduler: Scheduler) -> Str {
   :slurm => `$SLURM_PROCID`
   :pbs   => `${OMPI_COMM_WORLD_RANK:-${PMI_RANK:-$PMIX_RANK}}`
 }
+
+// A command that submits the script $1 and prints its id. If $2 is an id, the job only starts once
+// that one has succeeded. The job has to inherit JOBKIT_DIR.
+pub table submit(scheduler: Scheduler) -> Str {
+  :slurm => `sbatch --parsable --export=ALL ${2:+"--dependency=afterok:$2" --kill-on-invalid-dep=yes} "$1"`
+  :pbs   => `qsub -v JOBKIT_DIR ${2:+-W "depend=afterok:$2"} "$1"`
+}

@@ -7,6 +7,7 @@ import ./schedulers
 
 const find_hosts: Str = embed "shell/hosts.sh"
 const find_cores: Str = embed "shell/process.sh"
+const submit_jobs: Str = embed "shell/submit.sh"
 
 // A job runs in a login shell, because that's where `module` is defined.
 pub fn job(computation: Computation, cluster: Cluster, plan: Plan, number: Int) -> Text {
@@ -45,5 +46,21 @@ pub fn process(computation: Computation, cluster: Cluster) -> Text {
     threads={computation.threads_per_process}
     {find_cores}exec taskset -c "$cores" {commands.shell_line(computation.command)}
 
+    """
+}
+
+pub fn submit(cluster: Cluster, plan: Plan) -> Text {
+  """
+    #!/bin/sh
+    # usage: submit.sh [FIRST_JOB [AFTER_ID]]
+    # Submits the jobs so that each waits for the one before it to succeed. Run it from the folder
+    # where the command should run. To go on after a job has failed, give that job's number.
+    set -eu
+    jobs={plan.chain.jobs}
+    submit() \{
+      {schedulers.submit(cluster.scheduler)}
+    }
+
+    {submit_jobs}
     """
 }
