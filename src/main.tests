@@ -4,7 +4,7 @@ import server/scenarios {
 }
 import ./samples { aurora_json, boreas_json, ocean_json }
 
-const ocean_estimate: Str = embed "../test/expected/ocean.txt"
+const ocean_estimate: Str = embed "../fixtures/expected/ocean.txt"
 
 fn with_tool(scene: fn()) {
   scenarios.run(

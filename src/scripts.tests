@@ -5,8 +5,8 @@ fn job_script(computation: Computation, cluster: Cluster, number: Int) -> Text {
   job(computation, cluster, plans.cheapest(computation, cluster) else panic("it fits"), number)
 }
 
-const slurm_job: Str = embed "../test/expected/slurm-job.txt"
-const pbs_job: Str = embed "../test/expected/pbs-job.txt"
+const slurm_job: Str = embed "../fixtures/expected/slurm-job.txt"
+const pbs_job: Str = embed "../fixtures/expected/pbs-job.txt"
 
 test "a Slurm job" { expect job_script(ocean(), aurora(), 2) == slurm_job }
 test "a PBS job" { expect job_script(ocean(), boreas(), 3) == pbs_job }

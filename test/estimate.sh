@@ -5,4 +5,4 @@ project=$(dirname "$0")/..
 
 "$PROGRAM" "$project/examples/ocean.json" "$project/examples/aurora.json" \
   "$project/examples/boreas.json" > estimate
-diff "$project/test/expected/ocean.txt" estimate
+diff "$project/fixtures/expected/ocean.txt" estimate

@@ -7,8 +7,8 @@ import shutil
 import subprocess
 from pathlib import Path
 
-TEST = Path(__file__).resolve().parent
-EXAMPLES = TEST.parent / "examples"
+PROJECT = Path(__file__).resolve().parent.parent
+EXAMPLES = PROJECT / "examples"
 HERE = Path.cwd()
 KITS = HERE / "it's my kits"
 AWKWARD_WORDS = ["a b", "", "$HOME", "`id`", "it's", '"', "*", ":", "\\n", "é", "{print}"]
@@ -20,7 +20,7 @@ def install_fakes():
     fakes = {"sbatch": "scheduler", "qsub": "scheduler", "srun": "launcher", "mpiexec": "launcher",
              "scontrol": "scontrol", "taskset": "taskset"}
     for name, fake in fakes.items():
-        shutil.copy(TEST / "fakes" / fake, HERE / "bin" / name)
+        shutil.copy(PROJECT / "fixtures" / "fakes" / fake, HERE / "bin" / name)
     (HERE / "bin" / "module").symlink_to(shutil.which("true"))
 
 
