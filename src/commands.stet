@@ -22,6 +22,10 @@ fn has_misspelled_placeholder(word: Str) -> Bool {
   })
 }
 
+pub fn has_placeholder(command: [Word]) -> Bool {
+  command.any(word => Placeholder.all.any(placeholder => word.contains(placeholder.written())))
+}
+
 pub fn says_where_to_stop(command: [Word]) -> Bool {
   command.any(word => {
     word.contains(Placeholder.last_step.written())

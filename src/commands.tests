@@ -8,7 +8,7 @@ test "placeholders become variables, and nothing else is expanded" {
 }
 
 test "a word without placeholders reads back as it was" (word: Word) {
-  if Placeholder.all.any(placeholder => word.contains(placeholder.written())) { return }
+  if has_placeholder([word]) { return }
   expect shlex.split(shell_line([word])) == [word]
 }
 

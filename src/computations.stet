@@ -17,13 +17,15 @@ pub data Computation {
   threads_per_process: Count = 1,
   gib_per_process: Gib,
   hours: Hours,
-  steps: Steps = 1,
+  steps: Steps? = none,
   checkpoint_every: Steps? = none,
   overhead_minutes: Overhead = 0,  // Each job spends this on starting, restoring and saving.
   clusters: Map<Text, Site> = Map(),
 }
   where command.first() is some(program) and not program.is_empty(), "the command names no program",
-    (checkpoint_every else steps) <= steps, "checkpoint_every is above steps",
+    steps is not none or not commands.has_placeholder(command),
+    "the command's placeholders need steps",
+    (checkpoint_every else 1) <= (steps else 1), "checkpoint_every is above steps",
     checkpoint_every is none or commands.says_where_to_stop(command),
     "with checkpoints, the command needs \{last_step} or \{step_count}, or no job would stop at one"
 

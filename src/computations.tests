@@ -24,7 +24,8 @@ test "a mistake in a computation is refused" {
   expect refusal(`"hours": 100`, `"hours": 0`) == `"hours": must be 0.01 to 1000000`
   expect refusal(`"./ocean"`, `""`) == "the command names no program"
   expect refusal(`"./ocean"`, `"a\u0000"`) == `"command[0]": can't hold a NUL`
-  expect refusal(`"steps": 10000,`, "") == "checkpoint_every is above steps"
+  expect refusal(`"steps": 10000`, `"steps": 249`) == "checkpoint_every is above steps"
+  expect refusal(`"steps": 10000,`, "") == "the command's placeholders need steps"
   expect refusal(`{restart_step}`, `{restore_step}`).starts_with(`"command[1]": the placeholders`)
   expect refusal(`{last_step}`, `10000`).starts_with("with checkpoints, the command needs")
 }

@@ -78,6 +78,15 @@ test "a damaged description is planned or refused, and never crashes the program
   })
 }
 
+test "a computation with no steps runs as one job, or says why it can't" with scenarios {
+  with_tool(() => {
+    write_file("plain", `{"name":"p","command":["p"],"processes":1,"gib_per_process":1,"hours":30}`)
+    estimate = run_command("plain aurora").stdout
+    expect estimate.starts_with("aurora: queue week, for up to 28.80 EUR\n")
+    expect estimate.contains("needs 30h00m with no checkpoints, and the limit is 24h00m\n")
+  })
+}
+
 test "a kit has its estimate and its core map" with scenarios {
   with_tool(() => {
     write_file("three", ocean_json.replace(`"processes": 50`, `"processes": 3`))

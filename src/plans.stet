@@ -38,10 +38,12 @@ pub fn need_of(computation: Computation) -> Need {
   Need { threads: computation.threads_per_process, mib: computation.mib_per_process() }
 }
 
+// A run with no stated steps is one long step.
 pub fn work_of(computation: Computation) -> Work {
+  steps = computation.steps else 1
   Work {
-    steps: computation.steps,
-    checkpoint_every: computation.checkpoint_every else computation.steps,
+    steps,
+    checkpoint_every: computation.checkpoint_every else steps,
     seconds: computation.seconds(),
     overhead_minutes: computation.overhead_minutes,
   }
