@@ -1,0 +1,26 @@
+#!/bin/sh
+# Writes a kit for a million processes and 10,000 jobs. It starts in an empty folder.
+set -eu
+
+cat > cluster.json <<'END'
+{
+  "name": "huge", "scheduler": "slurm", "charge_unit": "SU",
+  "machines": {
+    "node": { "count": 20000, "memory_groups": 8, "cores_per_group": 16, "gib_per_group": 64 }
+  },
+  "queues": [{ "name": "hour", "machine": "node", "time_limit_hours": 1, "price_per_core_hour": 1 }]
+}
+END
+cat > computation.json <<'END'
+{
+  "name": "long", "command": ["./long", "{last_step}"],
+  "processes": 1000000, "threads_per_process": 2, "gib_per_process": 1,
+  "hours": 10000, "steps": 1000000000000, "checkpoint_every": 1000
+}
+END
+
+"$PROGRAM" computation.json cluster.json --out kits > estimate
+[ "$(head -n 1 estimate)" = "huge: queue hour, for up to 20000000000.00 SU" ]
+[ "$(tail -n +2 kits/huge/core-map.tsv | cut -f 2,4 | sort -u | wc -l)" -eq 1000000 ]
+grep -q 'steps 999900000001 to 1000000000000\.' kits/huge/job-10000.sh
+[ ! -e kits/huge/job-10001.sh ]
