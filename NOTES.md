@@ -18,3 +18,26 @@
 5. Every job asks for enough time for its steps, and for no more time or machines than its queue
    allows.
 6. A kit is written whole or not at all, and never over files that are already there.
+
+## Other rules
+- A job takes the fewest machines that hold its processes, or the queue's minimum if that's more. A
+  queue doesn't fit if its minimum would leave a machine with no process.
+- Processes are spread evenly over machines, and then over memory groups. The first get any extras.
+- A process that spans several memory groups has them to itself. Only cores are pinned, and the
+  operating system is left to take memory from the nearest group.
+- No margin is added to the stated hours or memory. Needs are rounded up to whole minutes and MiB,
+  and what a cluster offers is rounded down.
+- Each job of a chain runs to the last checkpoint that it has time for, or to the end of the run.
+- The charge is for all the time that the jobs ask for. It's compared exactly, and printed rounded up
+  to two places. A tie goes to the queue with fewer jobs, and then to the one that's listed first.
+- The cheapest cluster is named only if several fit and they all charge in the same unit.
+- The scheduler is told never to restart a job by itself, since that would repeat steps.
+- If the scheduler refuses a job, submit.sh stops, and prints the command that goes on from there.
+- An unknown field is refused, and so is an unknown placeholder that mentions a step, or any
+  placeholder when `steps` isn't given. An entry in `clusters` for a cluster that isn't on the command
+  line is ignored.
+- Names hold only ASCII letters, digits, `.`, `_` and `-`, and start with a letter or a digit. Two
+  clusters' names have to differ in more than case.
+- To keep the arithmetic exact, counts, GiB and prices go up to a billion, hours and overhead minutes
+  to a million, and groups and their cores to 65,535. Hours have up to two decimal places, GiB three
+  and prices six. A queue doesn't fit if the run would take 2^63 core-minutes or more.
