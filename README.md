@@ -82,7 +82,8 @@ These are only tested:
 - That every queue that could fit is found to, that a chain has the fewest jobs, and that the charge
   adds up. They're compared with plain models, on generated input.
 - That a process keeps to its memory groups, and that none of those is overfull.
-- Reading the descriptions, and turning a plan into scripts, a core map and an estimate. The scripts
-  are run against fake schedulers, and **haven't been tried on a real cluster**. They rely on `srun`
-  or `mpiexec` to follow a host file.
+- Reading the descriptions into the needs and machine sizes that a plan starts from.
+- Turning a plan into scripts, a core map and an estimate. The scripts are run against fake
+  schedulers, and **haven't been tried on a real cluster**. They rely on `srun` or `mpiexec` to follow
+  a host file.
 - That kits are written whole or not at all, even after a kill or a power cut, and replace nothing.
