@@ -5,6 +5,7 @@ import os
 import re
 import shutil
 import subprocess
+from collections import namedtuple
 from pathlib import Path
 
 PROJECT = Path(__file__).resolve().parent.parent
@@ -12,7 +13,13 @@ EXAMPLES = PROJECT / "examples"
 HERE = Path.cwd()
 KITS = HERE / "it's my kits"
 AWKWARD_WORDS = ["a b", "", "$HOME", "`id`", "it's", '"', "*", ":", "\\n", "é", "{print}"]
-ENV = {**os.environ, "PATH": f"{HERE}/bin:{os.environ['PATH']}", "FAKE_STATE": str(HERE)}
+# Open MPI's, MPICH's, and that of a launcher that only speaks PMIx.
+RANK_VARIABLES = ["OMPI_COMM_WORLD_RANK", "PMI_RANK", "PMIX_RANK"]
+ENV = {"PATH": f"{HERE}/bin:{os.environ['PATH']}", "FAKE_STATE": str(HERE),
+       "FAKE_RANK_VARIABLE": "PMI_RANK"}
+
+Job = namedtuple("Job", "script after env")
+Process = namedtuple("Process", "host folder threads cores command")
 
 
 def install_fakes():
@@ -24,24 +31,27 @@ def install_fakes():
     (HERE / "bin" / "module").symlink_to(shutil.which("true"))
 
 
-def run(command, **env):
-    return subprocess.run(command, env={**ENV, **env}, capture_output=True, text=True)
+def run(command, cwd=HERE, **env):
+    return subprocess.run(command, cwd=cwd, env={**ENV, **env}, capture_output=True, text=True)
 
 
 def recorded(name):
-    return [line.split("|") for line in (HERE / name).read_text().splitlines()]
+    return (HERE / name).read_text().splitlines()
 
 
 def submit(kit, *arguments, **env):
-    """Returns how submit.sh ended, and each submitted script with the id that it waits for."""
+    """Returns how submit.sh ended, and the jobs that the scheduler took."""
     (HERE / "submitted").write_text("")
     result = run([kit.relative_to(HERE) / "submit.sh", *arguments], **env)
-    jobs = []
-    for _, folder, *options, script in recorded("submitted"):
-        assert Path(folder) == kit == Path(script).parent
-        after = re.search(r"afterok:(\S+)", " ".join(options))
-        jobs.append((Path(script).name, after and after[1]))
+    records = map(json.loads, recorded("submitted"))
+    jobs = [Job(Path(each["script"]), each["after"], each["env"]) for each in records]
+    assert all(job.script.parent == kit for job in jobs)
     return result, jobs
+
+
+def links(jobs):
+    """Returns each job's script, with the id that it waits for."""
+    return [(job.script.name, job.after) for job in jobs]
 
 
 def machines_asked_for(script):
@@ -51,14 +61,15 @@ def machines_asked_for(script):
     return sum(map(int, chunks)), int(re.search(r"mem=(\d+)", text)[1])
 
 
-def run_job(script, machines, **env):
+def run_job(job, machines, **env):
+    """Starts a job in another folder, with only the variables that its scheduler passed on."""
     hosts = [f"node{number}" for number in range(machines)]
     (HERE / "nodes").write_text("".join(f"{host}\n{host}\n" for host in hosts))
     (HERE / "processes").write_text("")
-    result = run(["bash", script], JOBKIT_DIR=str(script.parent),
-                 SLURM_SUBMIT_DIR=str(HERE), SLURM_JOB_NODELIST=",".join(hosts),
-                 PBS_O_WORKDIR=str(HERE), PBS_NODEFILE=str(HERE / "nodes"), **env)
-    return result, recorded("processes")
+    allocation = {"SLURM_JOB_NODELIST": ",".join(hosts), "PBS_NODEFILE": str(HERE / "nodes")}
+    result = run(["bash", job.script], cwd=HERE / "bin", **{**job.env, **allocation, **env})
+    lines = [line.split("|") for line in recorded("processes")]
+    return result, [Process(*fields[:4], tuple(fields[4:])) for fields in lines]
 
 
 def expand(core_list):
@@ -67,25 +78,31 @@ def expand(core_list):
         yield from range(int(first), int(last or first) + 1)
 
 
-def check_job(script, computation, machine):
+def check_job(job, computation, machine):
     """Checks a job's cores and memory, and returns the steps that it was told to run."""
-    machines, mib = machines_asked_for(script)
-    result, processes = run_job(script, machines)
+    machines, mib = machines_asked_for(job.script)
+    result, processes = run_job(job, machines)
     assert result.returncode == 0, result.stderr
     assert len(processes) == computation["processes"]
 
+    # The fake launcher starts the ranks in order.
+    rows = [row.split("\t") for row in (job.script.parent / "core-map.tsv").read_text().splitlines()]
+    mapped = [(f"node{on}", cores) for _, on, _, cores in rows[1:]]
+    assert [(each.host, each.cores) for each in processes] == mapped
+
     threads = computation["threads_per_process"]
-    cores = [(host, core) for host, _, core_list, *_ in processes for core in expand(core_list)]
+    cores = [(each.host, core) for each in processes for core in expand(each.cores)]
     assert len(cores) == len(set(cores)) == len(processes) * threads
     assert all(core < machine["memory_groups"] * machine["cores_per_group"] for _, core in cores)
 
-    hosts = [process[0] for process in processes]
+    hosts = [each.host for each in processes]
     needed = max(map(hosts.count, hosts)) * computation["gib_per_process"] * 1024
     assert needed <= mib <= machine["memory_groups"] * machine["gib_per_group"] * 1024
     assert len(set(hosts)) == machines
 
-    (thread_count, program, steps, *words), = {(each[1], *each[3:]) for each in processes}
-    assert (int(thread_count), program, words) == (threads, "./ocean", AWKWARD_WORDS)
+    assert {(Path(each.folder), int(each.threads)) for each in processes} == {(HERE, threads)}
+    (program, steps, *words), = {each.command for each in processes}
+    assert (program, words) == ("./ocean", AWKWARD_WORDS)
     restart, first, last, count = map(int, steps.split(" "))
     assert (restart, count) == (first - 1, last - first + 1)
     return range(first, last + 1)
@@ -94,26 +111,41 @@ def check_job(script, computation, machine):
 def check_chain(kit, computation, machine, job_count):
     result, jobs = submit(kit)
     assert result.returncode == 0, result.stderr
-    assert jobs == [(f"job-{n}.sh", str(99 + n) if n > 1 else None) for n in range(1, job_count + 1)]
+    numbers = range(1, job_count + 1)
+    assert links(jobs) == [(f"job-{n}.sh", str(99 + n) if n > 1 else None) for n in numbers]
 
-    parts = [check_job(kit / script, computation, machine) for script, _ in jobs]
+    parts = [check_job(job, computation, machine) for job in jobs]
     assert [step for part in parts for step in part] == list(range(1, computation["steps"] + 1))
     assert all(part[-1] % computation["checkpoint_every"] == 0 for part in parts[:-1])
 
 
+def check_every_mpi(kit):
+    """Whichever MPI starts the processes, each is pinned to its own rank's cores."""
+    job = submit(kit)[1][0]
+    machines, _ = machines_asked_for(job.script)
+    _, expected = run_job(job, machines)
+    for variable in RANK_VARIABLES:
+        result, processes = run_job(job, machines, FAKE_RANK_VARIABLE=variable)
+        assert (result.returncode, processes) == (0, expected), variable
+
+    # A process that can't tell its rank mustn't guess, or all would share the same cores.
+    result, processes = run_job(job, machines, FAKE_RANK_VARIABLE="UNKNOWN_RANK")
+    assert result.returncode != 0 and processes == []
+
+
 def check_failures(kit, job_count):
     # A job fails if its program does, or the next job would start without a checkpoint.
-    script = kit / "job-1.sh"
-    machines, _ = machines_asked_for(script)
-    assert run_job(script, machines, FAKE_EXIT="7")[0].returncode == 7
-    result, processes = run_job(script, machines - 1)
+    job = submit(kit)[1][0]
+    machines, _ = machines_asked_for(job.script)
+    assert run_job(job, machines, FAKE_EXIT="7")[0].returncode == 7
+    result, processes = run_job(job, machines - 1)
     assert (result.returncode, processes) == (1, [])
 
     result, jobs = submit(kit, FAKE_REFUSES="102")
-    assert (result.returncode, jobs) == (1, [("job-1.sh", None)])
+    assert (result.returncode, links(jobs)) == (1, [("job-1.sh", None)])
     assert result.stderr.endswith("submit.sh 2 101\n"), result.stderr
-    assert submit(kit, "2", "55")[1][:2] == [("job-2.sh", "55"), ("job-3.sh", "101")]
-    assert submit(kit, str(job_count))[1] == [(f"job-{job_count}.sh", None)]
+    assert links(submit(kit, "2", "55")[1])[:2] == [("job-2.sh", "55"), ("job-3.sh", "101")]
+    assert links(submit(kit, str(job_count))[1]) == [(f"job-{job_count}.sh", None)]
 
     for number in ["0", "02", "x", "", str(job_count + 1), "9" * 30]:
         result, jobs = submit(kit, number)
@@ -134,6 +166,7 @@ def main():
         machine = json.loads((EXAMPLES / f"{name}.json").read_text())["machines"][kind]
         check_chain(KITS / name, computation, machine, job_count)
         check_failures(KITS / name, job_count)
+    check_every_mpi(KITS / "boreas")
 
 
 main()
