@@ -9,6 +9,8 @@
   than the hours that were stated. It spans several groups only if it's too large for one.
 - **Do the hours depend on the machine?** The spec gives one figure, so it's used for all of them,
   and every step is taken to last equally long.
+- **May a queue's directives override the plan?** We say no, and refuse the cluster, even if that
+  queue wouldn't be chosen or the value is the planned one. That includes a queue's own account.
 
 ## Rules that must always hold
 1. No core is given to two threads, and every thread gets a core that exists.
@@ -18,6 +20,7 @@
 5. Every job asks for enough time for its steps, and for no more time or machines than its queue
    allows.
 6. A kit is written whole or not at all, and never over files that are already there.
+7. What the scheduler is asked for is what was planned and estimated.
 
 ## Other rules
 - A job takes the fewest machines that hold its processes, or the queue's minimum if that's more. A
@@ -32,6 +35,8 @@
   to two places. A tie goes to the queue with fewer jobs, and then to the one that's listed first.
 - The cheapest cluster is named only if several fit and they all charge in the same unit.
 - The scheduler is told never to restart a job by itself, since that would repeat steps.
+- Each word of a directive is checked as if it were an option, even in quotes, so
+  `--comment="see -t"` is refused. A directive may change a job's name or its log.
 - If the scheduler refuses a job, submit.sh stops, and prints the command that goes on from there.
 - An unknown field is refused, and so is an unknown placeholder that mentions a step, or any
   placeholder when `steps` isn't given. An entry in `clusters` for a cluster that isn't on the command

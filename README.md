@@ -67,6 +67,10 @@ a list of `queues`.
 | max_jobs | The longest chain | 10,000 |
 | directives | More options for the scheduler, such as `--qos=long` | none |
 
+A cluster is refused if a directive would override the plan, by setting a job's queue, account,
+machines, processes, memory or time, or how it's started, restarted or chained.
+[src/overrides.stet](src/overrides.stet) lists those options. Any other is passed on as it is.
+
 ## What's proved, and what's tested
 These are proved of every plan:
 - No core is given to two threads, and every thread gets a core that its machine has.

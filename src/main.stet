@@ -10,6 +10,7 @@ import ./clusters { Cluster }
 import ./computations { Computation }
 import ./estimates { Outcome }
 import ./kits
+import ./overrides
 import ./plans
 
 type Files = List<cli.File> where it.size > 0
@@ -33,10 +34,21 @@ fn read_description<T: Json + Owned>(file: cli.File) -> T {
   json.decode_strict<T>(contents) catch e { fail Failure.bad_input("{file.text()}: {e}") }
 }
 
+fn refuse_overrides(file: cli.File, cluster: Cluster) {
+  for queue in cluster.queues {
+    for directive in queue.directives {
+      option = overrides.first_in(cluster.scheduler, directive) else continue
+      problem = "queue {queue.name}'s directives can't have {option}, which would override the plan"
+      fail Failure.bad_input("{file.text()}: {problem}")
+    }
+  }
+}
+
 fn read_clusters(files: [cli.File]) -> List<Cluster> {
   var all = List<Cluster>()
   for file in files {
     cluster = read_description<Cluster>(file)
+    refuse_overrides(file, cluster)
 
     // A kit's folder is named after its cluster, and some disks ignore case.
     if all.any(earlier => earlier.name.equals_no_case_ascii(cluster.name)) {

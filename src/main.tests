@@ -64,6 +64,19 @@ test "bad input is refused, with the file's name" with scenarios {
   })
 }
 
+test "a directive that would override the plan is refused, in any queue" with scenarios {
+  with_tool(() => {
+    why = "which would override the plan"
+    write_file("aurora", aurora_json.replace(`long"`, `long", "--mem=999G", "--time=00:01:00"`))
+    expect run_command("ocean boreas aurora --out kits")
+      == refused("aurora: queue week's directives can't have --mem, {why}")
+    expect read_file("kits/boreas/submit.sh") is none
+    write_file("boreas", boreas_json.replace("0.008", `0.008, "directives": ["-l walltime=60"]`))
+    expect run_command("ocean boreas")
+      == refused("boreas: queue short's directives can't have walltime, {why}")
+  })
+}
+
 test "a damaged description is planned or refused, and never crashes the program" (
   damages_cluster: Bool,
   position: u16,
