@@ -37,6 +37,8 @@
 - The scheduler is told never to restart a job by itself, since that would repeat steps.
 - Each word of a directive is checked as if it were an option, even in quotes, so
   `--comment="see -t"` is refused. A directive may change a job's name or its log.
+- submit.sh ignores the shell's variables that would override the plan, such as `SBATCH_PARTITION`.
+  `SBATCH_ACCOUNT` still counts if the computation names no account.
 - If the scheduler refuses a job, submit.sh stops, and prints the command that goes on from there.
 - An unknown field is refused, and so is an unknown placeholder that mentions a step, or any
   placeholder when `steps` isn't given. An entry in `clusters` for a cluster that isn't on the command

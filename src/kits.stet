@@ -32,7 +32,7 @@ fn add_kit(edit tree: TreeWriter, computation: Computation, outcome: Outcome) {
     for rank in 0..plan.placement.processes { add(core_maps.row(plan.placement, rank)) }
   })
 
-  add_script(edit tree, "{kit}/submit.sh", scripts.submit(outcome.cluster, plan))
+  add_script(edit tree, "{kit}/submit.sh", scripts.submit(computation, outcome.cluster, plan))
   add_script(edit tree, "{kit}/process.sh", scripts.process(computation, outcome.cluster))
   for number in 1..=plan.chain.jobs {
     script = scripts.job(computation, outcome.cluster, plan, number)

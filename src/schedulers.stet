@@ -82,6 +82,24 @@ pub table rank(scheduler: Scheduler) -> Str {
   :pbs   => `${OMPI_COMM_WORLD_RANK:-${PMI_RANK:-$PMIX_RANK}}`
 }
 
+// The variables that would outrank a script's directives, if they're set where it's submitted. With
+// no account in the script, SBATCH_ACCOUNT is the researcher's default, and is left alone.
+pub fn overriding_variables(scheduler: Scheduler, has_account: Bool) -> List<Text> {
+  match scheduler {
+    :slurm => {
+      var names = slurm_variables.words().map(name => "SBATCH_{name}")
+      if has_account { names.push("SBATCH_ACCOUNT") }
+      names
+    }
+    :pbs => ["PBS_DPREFIX"]  // qsub would look for another prefix, and skip every directive.
+  }
+}
+
+const slurm_variables = """
+  PARTITION TIMELIMIT MEM_PER_NODE MEM_PER_CPU MEM_PER_GPU EXCLUSIVE OVERCOMMIT DISTRIBUTION
+  CORE_SPEC THREAD_SPEC CPUS_PER_GPU SPREAD_JOB USE_MIN_NODES REQUEUE ARRAY_INX WAIT
+  """
+
 // A command that submits the script $1 and prints its id. If $2 is an id, the job only starts once
 // that one has succeeded. The job has to inherit JOBKIT_DIR.
 pub table submit(scheduler: Scheduler) -> Str {

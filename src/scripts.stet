@@ -49,7 +49,9 @@ pub fn process(computation: Computation, cluster: Cluster) -> Text {
     """
 }
 
-pub fn submit(cluster: Cluster, plan: Plan) -> Text {
+pub fn submit(computation: Computation, cluster: Cluster, plan: Plan) -> Text {
+  has_account = computation.site(cluster.name).account is not none
+  variables = schedulers.overriding_variables(cluster.scheduler, has_account)
   """
     #!/bin/sh
     # usage: submit.sh [FIRST_JOB [AFTER_ID]]
@@ -61,6 +63,8 @@ pub fn submit(cluster: Cluster, plan: Plan) -> Text {
       {schedulers.submit(cluster.scheduler)}
     }
 
+    # If these were set, they would override what the job scripts ask for.
+    {variables.chunks(4).map(names => "unset {names.join(" ")}\n").join("")}
     {submit_jobs}
     """
 }

@@ -22,6 +22,13 @@ test "a queue's own directives are added, and a long time is in hours" {
   expect script.contains("\n#SBATCH --time=100:10:00\n")
 }
 
+test "the shell's default account is only overruled if the computation names one" {
+  plan = plans.cheapest(ocean(), aurora()) else panic("it fits")
+  expect submit(ocean(), aurora(), plan).contains("SBATCH_ACCOUNT")
+  no_account = Computation { ..ocean(), clusters: Map() }
+  expect not submit(no_account, aurora(), plan).contains("SBATCH_ACCOUNT")
+}
+
 test "a process ends by running the command on its cores" {
   expect process(ocean(), aurora()).lines().last()
     == `exec taskset -c "$cores" ./ocean '--restore=state-'"$restart_step".nc --stop-after "$last_step"`

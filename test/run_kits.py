@@ -18,7 +18,7 @@ RANK_VARIABLES = ["OMPI_COMM_WORLD_RANK", "PMI_RANK", "PMIX_RANK"]
 ENV = {"PATH": f"{HERE}/bin:{os.environ['PATH']}", "FAKE_STATE": str(HERE),
        "FAKE_RANK_VARIABLE": "PMI_RANK"}
 
-Job = namedtuple("Job", "script after env")
+Job = namedtuple("Job", "script after env presets")
 Process = namedtuple("Process", "host folder threads cores command")
 
 
@@ -44,7 +44,7 @@ def submit(kit, *arguments, **env):
     (HERE / "submitted").write_text("")
     result = run([kit.relative_to(HERE) / "submit.sh", *arguments], **env)
     records = map(json.loads, recorded("submitted"))
-    jobs = [Job(Path(each["script"]), each["after"], each["env"]) for each in records]
+    jobs = [Job(**{**each, "script": Path(each["script"])}) for each in records]
     assert all(job.script.parent == kit for job in jobs)
     return result, jobs
 
@@ -133,6 +133,13 @@ def check_every_mpi(kit):
     assert result.returncode != 0 and processes == []
 
 
+def check_presets(kit, cleared, kept=()):
+    """What the researcher's shell sets for other jobs doesn't override this plan."""
+    result, jobs = submit(kit, **dict.fromkeys([*cleared, *kept], "1"))
+    assert result.returncode == 0, result.stderr
+    assert {tuple(job.presets) for job in jobs} == {kept}, jobs[0].presets
+
+
 def check_failures(kit, job_count):
     # A job fails if its program does, or the next job would start without a checkpoint.
     job = submit(kit)[1][0]
@@ -167,6 +174,10 @@ def main():
         check_chain(KITS / name, computation, machine, job_count)
         check_failures(KITS / name, job_count)
     check_every_mpi(KITS / "boreas")
+    check_presets(KITS / "boreas", ["PBS_DPREFIX"])
+    planned = ["ACCOUNT", "PARTITION", "TIMELIMIT", "MEM_PER_NODE", "MEM_PER_CPU", "EXCLUSIVE",
+               "REQUEUE", "ARRAY_INX"]
+    check_presets(KITS / "aurora", [f"SBATCH_{name}" for name in planned], kept=("SBATCH_QOS",))
 
 
 main()
