@@ -39,6 +39,47 @@ pub spec fn holds(machine: Machine, groups: Int, need: Need, processes: Int) -> 
     and processes * need.mib <= groups * machine.mib_per_group()
 }
 
+// Some of a machine's memory groups, and how many processes run in them.
+pub data Pool { groups: Count, processes: Count }
+
+// Whether a machine can run these pools side by side. They needn't be alike, or as small as they
+// could be, so this describes every way to fill it, and not just ours.
+pub spec fn is_layout(machine: Machine, need: Need, layout: [Pool]) -> Bool {
+  layout.sum(pool => pool.groups) <= machine.memory_groups
+    and every pool in layout { is_pool(machine, need, pool) }
+}
+
+spec fn is_pool(machine: Machine, need: Need, pool: Pool) -> Bool {
+  holds(machine, pool.groups, need, pool.processes) and (pool.groups == 1 or pool.processes == 1)
+}
+
+pub spec fn processes_in(layout: [Pool]) -> Int { layout.sum(pool => pool.processes) }
+
+// The capacity is never too low, which would waste machines or turn down a queue that fits.
+pub proof fn no_layout_holds_more(machine: Machine, need: Need, layout: [Pool]) {
+  require is_layout(machine, need, layout)
+  claim processes_in(layout) <= capacity(machine, need)
+
+  no_pools_are_denser(machine, need, layout)
+}
+
+proof fn no_pools_are_denser(machine: Machine, need: Need, layout: [Pool]) {
+  require every pool in layout { is_pool(machine, need, pool) }
+  claim processes_in(layout) * groups_per_pool(machine, need)
+    <= layout.sum(pool => pool.groups) * processes_per_pool(machine, need)
+
+  if layout.last() is some(last) {
+    no_pools_are_denser(machine, need, layout[..layout.size - 1])
+    no_pool_is_denser(machine, need, last)
+  }
+}
+
+proof fn no_pool_is_denser(machine: Machine, need: Need, pool: Pool) {
+  require is_pool(machine, need, pool)
+  claim pool.processes * groups_per_pool(machine, need)
+    <= pool.groups * processes_per_pool(machine, need)
+}
+
 test "cores or memory limit a machine, a group at a time" {
   machine = Machine { count: 1, memory_groups: 4, cores_per_group: 6, gib_per_group: 1 }
   expect capacity(machine, Need { threads: 1, mib: 1 }) == 24
