@@ -83,6 +83,7 @@ pub fn Chain.job(self, number: Int) -> Job {
   }
 
   claim is_enough(@work, result.minutes, result.last - result.first + 1)
+  claim not is_enough(@work, result.minutes - 1, result.last - result.first + 1)
   claim 1 <= result.minutes <= @limit_minutes
 
   done = (number - 1) * @stride
@@ -91,7 +92,47 @@ pub fn Chain.job(self, number: Int) -> Job {
 }
 
 // The time that all of the jobs ask for.
-pub fn Chain.minutes(self) -> Int { (@jobs - 1) * @job(1).minutes + @job(@jobs).minutes }
+pub fn Chain.minutes(self) -> Int {
+  claim result == @minutes_of_first(@jobs)
+
+  // Nobody pays for more than the run, each job's overhead, and under a minute of rounding a job.
+  claim 0 <= (result - @jobs * @work.overhead_minutes) * 60 - @work.seconds < @jobs * 60
+
+  proof full_jobs_are_alike(self, @jobs - 1)
+  proof rounding_adds_up(@work, @jobs - 1, @job(1).last, @job(1).minutes, @job(@jobs).minutes)
+  (@jobs - 1) * @job(1).minutes + @job(@jobs).minutes
+}
+
+// Adds up the time that this many jobs ask for, one job at a time.
+pub spec fn Chain.minutes_of_first(self, count: Int) -> Int {
+  if count < 1 or count > @jobs { return 0 }
+  @minutes_of_first(count - 1) + @job(count).minutes
+}
+
+proof fn full_jobs_are_alike(chain: Chain, count: Int) {
+  require 0 <= count < chain.jobs
+  claim chain.minutes_of_first(count) == count * chain.job(1).minutes
+
+  if count > 0 { full_jobs_are_alike(chain, count - 1) }
+}
+
+proof fn rounding_adds_up(work: Work, full_jobs: Int, stride: Int, full: Int, last: Int) {
+  spec rest = work.steps - full_jobs * stride
+
+  require full_jobs >= 0
+  require is_enough(work, full, stride), not is_enough(work, full - 1, stride)
+  require is_enough(work, last, rest), not is_enough(work, last - 1, rest)
+
+  spec working = (full_jobs * full + last - (full_jobs + 1) * work.overhead_minutes) * 60
+  claim 0 <= working - work.seconds < (full_jobs + 1) * 60
+
+  prove full_jobs * stride * work.seconds
+    <= full_jobs * (full - work.overhead_minutes) * 60 * work.steps
+  prove full_jobs * stride * work.seconds
+    >= full_jobs * (full - 1 - work.overhead_minutes) * 60 * work.steps
+  prove work.seconds * work.steps <= working * work.steps
+  prove working * work.steps < (work.seconds + (full_jobs + 1) * 60) * work.steps
+}
 
 pub proof fn each_job_starts_where_the_last_one_stopped(chain: Chain, number: Int) {
   require 1 <= number < chain.jobs

@@ -32,7 +32,16 @@ pub type Verdict = fits(Plan) | refused(Misfit)
 pub const cost_per_unit = 60_000_000
 
 // The exact charge, of which `cost_per_unit` make one unit.
-pub fn Plan.cost(self) -> i128 { i128(@core_minutes) * @queue.price_per_core_hour.units }
+pub fn Plan.cost(self) -> i128 {
+  claim result >= 0
+
+  // Every core of every machine is paid for, at the queue's price, for each job's minutes.
+  spec cores =
+    @placement.machines * @placement.machine.memory_groups * @placement.machine.cores_per_group
+  claim result == cores * @chain.minutes_of_first(@chain.jobs) * @queue.price_per_core_hour.units
+
+  i128(@core_minutes) * @queue.price_per_core_hour.units
+}
 
 pub fn need_of(computation: Computation) -> Need {
   Need { threads: computation.threads_per_process, mib: computation.mib_per_process() }
