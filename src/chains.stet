@@ -134,6 +134,45 @@ proof fn rounding_adds_up(work: Work, full_jobs: Int, stride: Int, full: Int, la
   prove working * work.steps < (work.seconds + (full_jobs + 1) * 60) * work.steps
 }
 
+// Whether a job for each of these stops could do the run, with each going on from the stop before
+// it. The jobs needn't be alike, so this describes every division, and not just ours.
+pub spec fn is_division(work: Work, limit_minutes: Int, stops: [Steps]) -> Bool {
+  stops.size >= 1
+    and stops[stops.size - 1] == work.steps
+    and every at in 0..stops.size - 1 { stops[at] % work.checkpoint_every == 0 }
+    and every at in 0..stops.size {
+      is_enough(work, limit_minutes, stops[at] - done_by(stops, at))
+    }
+}
+
+// How many steps this many jobs have done.
+pub spec fn done_by(stops: [Steps], jobs: Int) -> Int { stops.get(jobs - 1) else 0 }
+
+// So a queue is never turned down for its limit on time or on jobs, if any chain would keep to
+// them.
+pub proof fn no_division_has_fewer_jobs(work: Work, limit_minutes: Minutes, stops: [Steps]) {
+  require is_division(work, limit_minutes, stops)
+  claim divide(work, limit_minutes) is some(chain) and chain.jobs <= stops.size
+
+  spec most = work.steps_within(limit_minutes)
+  if most < work.steps {
+    no_jobs_get_further(work, limit_minutes, stops, most, stops.size - 1)
+    prove work.steps - done_by(stops, stops.size - 1) <= most
+  }
+}
+
+proof fn no_jobs_get_further(work: Work, limit_minutes: Int, stops: [Steps], most: Int, jobs: Int) {
+  require is_division(work, limit_minutes, stops), 0 <= jobs < stops.size
+  require most >= 0, not is_enough(work, limit_minutes, most + 1)
+  claim done_by(stops, jobs) <= jobs * (most / work.checkpoint_every * work.checkpoint_every)
+
+  if jobs > 0 {
+    no_jobs_get_further(work, limit_minutes, stops, most, jobs - 1)
+    prove done_by(stops, jobs) - done_by(stops, jobs - 1) <= most
+    prove (done_by(stops, jobs) - done_by(stops, jobs - 1)) % work.checkpoint_every == 0
+  }
+}
+
 pub proof fn each_job_starts_where_the_last_one_stopped(chain: Chain, number: Int) {
   require 1 <= number < chain.jobs
   claim chain.job(number + 1).first == chain.job(number).last + 1
