@@ -1,8 +1,8 @@
 // Tries a computation in each queue, and chooses the cheapest that fits.
 import ./chains { Chain, Work }
 import ./clusters { Cluster, Machine, Queue }
-import ./computations { Computation }
-import ./packing { Need }
+import ./computations { Computation, Steps }
+import ./packing { Need, Pool }
 import ./placements { Placement }
 import ./values { Count }
 
@@ -146,4 +146,48 @@ pub fn cheapest(computation: Computation, cluster: Cluster) -> Plan? {
   }
 
   best
+}
+
+// If there's any way to run the computation in a queue, with a layout for each machine and a stop
+// for each job, then the queue is found to fit, and with no more machines or jobs than that.
+pub proof fn no_queue_that_fits_is_turned_down(
+  computation: Computation,
+  queue: Queue,
+  machine: Machine,
+  layouts: [List<Pool>],
+  stops: [Steps],
+) {
+  spec need = need_of(computation)
+  spec work = work_of(computation)
+
+  require allows_machines(queue, machine, layouts.size)
+  require every layout in layouts {
+    packing.is_layout(machine, need, layout) and packing.processes_in(layout) >= 1
+  }
+
+  require layouts.sum(layout => packing.processes_in(layout)) == computation.processes
+  require chains.is_division(work, queue.limit_minutes(), stops), stops.size <= queue.max_jobs
+
+  // Its core-minutes can be counted, with a minute a job for rounding.
+  spec minutes = work.seconds / 60 + stops.size * (work.overhead_minutes + 1)
+
+  require layouts.size * machine.cores() * minutes <= Int.max_value()
+
+  claim consider(computation, queue, machine) is :fits(plan)
+    and plan.placement.machines <= layouts.size
+    and plan.chain.jobs <= stops.size
+
+  prove every layout in layouts {
+    packing.processes_in(layout) <= packing.capacity(machine, need)
+  } by {
+    packing.no_layout_holds_more(machine, need, layout)
+  }
+
+  prove can_use(computation, queue, machine, layouts.size)
+  chains.no_division_has_fewer_jobs(work, queue.limit_minutes(), stops)
+  if chains.divide(work, queue.limit_minutes()) is some(chain) {
+    prove chain.jobs * (work.overhead_minutes + 1) <= stops.size * (work.overhead_minutes + 1)
+    prove 0 <= chain.minutes() <= minutes
+    prove layouts.size * machine.cores() * chain.minutes() <= Int.max_value()
+  }
 }
