@@ -47,6 +47,8 @@ pub data Cluster {
 pub Cluster is Json
 
 pub fn Cluster.machine_of(self, queue: Queue) -> Machine {
+  claim @machines.get(queue.machine) == result
+
   @machines.get(queue.machine) else panic("a queue was paired with another cluster")
 }
 
@@ -59,7 +61,12 @@ pub fn Machine.mib_per_group(self) -> Mib {
   @gib_per_group.units * 1024 / 1000
 }
 
-pub fn Machine.mib(self) -> Int { @memory_groups * @mib_per_group() }
+pub fn Machine.mib(self) -> Int {
+  spec thousandths = @memory_groups * @gib_per_group.units
+  claim result * 1000 <= thousandths * 1024 < (result + @memory_groups) * 1000
+
+  @memory_groups * @mib_per_group()
+}
 
 pub fn Queue.limit_minutes(self) -> Minutes {
   claim result * 100 <= @time_limit_hours.units * 60 < (result + 1) * 100

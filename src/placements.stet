@@ -63,6 +63,11 @@ fn Placement.seat_of(self, rank: Size) -> Seat {
 // Returns the first and last of the memory groups that a process runs in.
 pub fn Placement.groups_of(self, rank: Size) -> (Int, Int) {
   require rank < @processes
+  claim 0 <= result.0 <= result.1 < @machine.memory_groups
+
+  // They're the fewest groups that hold the process.
+  claim packing.holds(@machine, result.1 - result.0 + 1, @need, 1)
+  claim not packing.holds(@machine, result.1 - result.0, @need, 1)
 
   span = packing.groups_per_pool(@machine, @need)
   first = @seat_of(rank).pool * span
@@ -109,6 +114,21 @@ pub proof fn no_core_is_given_twice(
   require rank != other_rank or thread != other_thread
   claim placement.machine_of(rank) != placement.machine_of(other_rank)
     or placement.core_of(rank, thread) != placement.core_of(other_rank, other_thread)
+}
+
+pub proof fn a_process_keeps_to_its_groups(placement: Placement, rank: Size, thread: Size) {
+  require rank < placement.processes, thread < placement.need.threads
+  claim placement.groups_of(rank).0
+    <= group_of(placement.machine, placement.core_of(rank, thread))
+    <= placement.groups_of(rank).1
+}
+
+// The memory group that has the core with this number.
+spec fn group_of(machine: Machine, core: Int) -> Int {
+  match machine.core_numbering {
+    :blocks => core / machine.cores_per_group
+    :interleaved => core % machine.memory_groups
+  }
 }
 
 // Adding up the processes that are really put on a machine gives no more than is asked for.

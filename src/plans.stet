@@ -44,11 +44,19 @@ pub fn Plan.cost(self) -> i128 {
 }
 
 pub fn need_of(computation: Computation) -> Need {
+  claim result.threads == computation.threads_per_process
+  claim (result.mib - 1) * 1000 < computation.gib_per_process.units * 1024 <= result.mib * 1000
+
   Need { threads: computation.threads_per_process, mib: computation.mib_per_process() }
 }
 
 // A run with no stated steps is one long step.
 pub fn work_of(computation: Computation) -> Work {
+  claim result.steps == (computation.steps else 1)
+  claim result.checkpoint_every == (computation.checkpoint_every else result.steps)
+  claim result.seconds * 100 == computation.hours.units * 3600
+  claim result.overhead_minutes == computation.overhead_minutes
+
   steps = computation.steps else 1
   Work {
     steps,
@@ -146,6 +154,51 @@ pub fn cheapest(computation: Computation, cluster: Cluster) -> Plan? {
   }
 
   best
+}
+
+// The two rules below are in the descriptions' own numbers, which are thousandths of a GiB and
+// hundredths of an hour. So a slip in a conversion that the code and its claims share can't hide.
+pub proof fn the_machines_are_as_described(
+  computation: Computation,
+  cluster: Cluster,
+  rank: Size,
+  thread: Size,
+) {
+  require rank < computation.processes, thread < computation.threads_per_process
+  claim if cheapest(computation, cluster) is some(plan) {
+    placement = plan.placement
+    sharers = placement.processes_on(placement.machine_of(rank))
+    cluster.machines.get(plan.queue.machine) is some(machine)
+      and placement.core_of(rank, thread) < machine.memory_groups * machine.cores_per_group
+      and sharers * computation.gib_per_process.units * 1024
+        <= placement.mib_per_machine() * 1000
+        <= machine.memory_groups * machine.gib_per_group.units * 1024
+  }
+
+  if cheapest(computation, cluster) is some(chosen) {
+    spec count = chosen.placement.processes_on(chosen.placement.machine_of(rank))
+    prove chosen.placement.need == need_of(computation)
+    prove count * chosen.placement.need.mib <= chosen.placement.mib_per_machine()
+    prove count * computation.gib_per_process.units * 1024
+      <= count * chosen.placement.need.mib * 1000
+  }
+}
+
+pub proof fn the_jobs_are_as_described(computation: Computation, cluster: Cluster, number: Int) {
+  claim if cheapest(computation, cluster) is some(plan) and 1 <= number <= plan.chain.jobs {
+    job = plan.chain.job(number)
+    steps = computation.steps else 1
+    stops_well = if number == plan.chain.jobs {
+      job.last == steps
+    } else {
+      computation.checkpoint_every is some(interval) and job.last % interval == 0
+    }
+
+    stops_well
+      and (job.last - job.first + 1) * computation.hours.units * 60
+        <= (job.minutes - computation.overhead_minutes) * 100 * steps
+      and job.minutes * 100 <= plan.queue.time_limit_hours.units * 60
+  }
 }
 
 // If there's any way to run the computation in a queue, with a layout for each machine and a stop
