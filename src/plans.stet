@@ -135,6 +135,10 @@ pub fn Plan.is_better_than(self, other: Plan) -> Bool {
 
 // Of equally good queues, this takes the first.
 pub fn cheapest(computation: Computation, cluster: Cluster) -> Plan? {
+  // The other claims are about calls that return, so a crash would get past them.
+  claim never panics
+  claim terminates
+
   claim every queue in cluster.queues {
     if verdict(computation, cluster, queue) is :fits(other) {
       result is some(chosen) and chosen.cost() <= other.cost()
