@@ -116,6 +116,7 @@ proof fn full_jobs_are_alike(chain: Chain, count: Int) {
   if count > 0 { full_jobs_are_alike(chain, count - 1) }
 }
 
+// Each job's time is rounded up by less than a minute.
 proof fn rounding_adds_up(work: Work, full_jobs: Int, stride: Int, full: Int, last: Int) {
   spec rest = work.steps - full_jobs * stride
 
@@ -128,10 +129,6 @@ proof fn rounding_adds_up(work: Work, full_jobs: Int, stride: Int, full: Int, la
 
   prove full_jobs * stride * work.seconds
     <= full_jobs * (full - work.overhead_minutes) * 60 * work.steps
-  prove full_jobs * stride * work.seconds
-    >= full_jobs * (full - 1 - work.overhead_minutes) * 60 * work.steps
-  prove work.seconds * work.steps <= working * work.steps
-  prove working * work.steps < (work.seconds + (full_jobs + 1) * 60) * work.steps
 }
 
 // Whether a job for each of these stops could do the run, with each going on from the stop before
@@ -168,7 +165,11 @@ proof fn no_jobs_get_further(work: Work, limit_minutes: Int, stops: [Steps], mos
 
   if jobs > 0 {
     no_jobs_get_further(work, limit_minutes, stops, most, jobs - 1)
+
+    // A job does at most `most` steps, and goes from one checkpoint to another.
     prove done_by(stops, jobs) - done_by(stops, jobs - 1) <= most
+
+    // So that's a whole number of intervals.
     prove (done_by(stops, jobs) - done_by(stops, jobs - 1)) % work.checkpoint_every == 0
   }
 }

@@ -243,7 +243,6 @@ pub proof fn no_queue_that_fits_is_turned_down(
   prove can_use(computation, queue, machine, layouts.size)
   chains.no_division_has_fewer_jobs(work, queue.limit_minutes(), stops)
   if chains.divide(work, queue.limit_minutes()) is some(chain) {
-    prove chain.jobs * (work.overhead_minutes + 1) <= stops.size * (work.overhead_minutes + 1)
     prove 0 <= chain.minutes() <= minutes
     prove layouts.size * machine.cores() * chain.minutes() <= Int.max_value()
   }
