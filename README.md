@@ -72,22 +72,36 @@ machines, processes, memory or time, or how it's started, restarted or chained.
 [src/overrides.stet](src/overrides.stet) lists those options. Any other is passed on as it is.
 
 ## What's proved, and what's tested
-These are proved of every plan:
-- No core is given to two threads, and every thread gets a core that its machine has.
+These are proved of every plan, from the numbers in the descriptions:
+- No core is given to two threads. Every thread gets a core that its machine has, in its process's
+  memory groups, which are the fewest that hold that process.
 - The processes on a machine need no more memory than is asked for, and that's no more than the
   machine has.
 - The jobs cover every step once, in order, and each but the last ends at a checkpoint.
-- Each job asks for enough time for its steps and overhead, and keeps to the queue's limits on time
-  and machines. The chain keeps to its limit on jobs.
-- Of a cluster's queues that are found to fit, none has a lower estimated charge than the chosen one,
-  and one is chosen if there are any.
+- Each job asks for the fewest whole minutes that cover its steps and overhead, and keeps to the
+  queue's limits on time and machines. The chain keeps to its limit on jobs.
+- If there's any way to run the computation in a queue, that queue is found to fit, with the fewest
+  machines and the fewest jobs. "Any way" keeps to NOTES.md's rules: no machine is idle, and a process
+  that spans memory groups has them to itself. The proof leaves out runs of about 2^63 core-minutes
+  or more.
+- A plan's cost is the queue's price for every core of its machines, for the sum of its jobs' minutes.
+  Those exceed the run and each job's overhead by less than a minute a job.
+- Of a cluster's queues that fit, none has a plan that costs less than the chosen one, and one is
+  chosen if there are any. Choosing always ends, and never crashes.
 
-These are only tested:
-- That every queue that could fit is found to, that a chain has the fewest jobs, and that the charge
-  adds up. They're compared with plain models, on generated input.
-- That a process keeps to its memory groups, and that none of those is overfull.
-- Reading the descriptions into the needs and machine sizes that a plan starts from.
-- Turning a plan into scripts, a core map and an estimate. The scripts are run against fake
-  schedulers, and **haven't been tried on a real cluster**. They rely on `srun` or `mpiexec` to follow
-  a host file.
+The proofs start once the descriptions have been read, and stop at the plan. These are only tested:
+- Reading the descriptions, and refusing directives that would override the plan. The options that
+  are refused come from a list, so **one that isn't listed, such as a site's own, is passed on
+  unchecked**. `setup` lines aren't checked either.
+- That no single memory group is overfull, how ties are broken, and which cluster is the cheapest.
+- Turning a plan into scripts, a core map and an estimate. Kits are written for generated
+  descriptions, and each job's directives and steps, each row of the core map and the printed charge
+  are checked against the description.
+- Running the scripts. Two kits are submitted to fake schedulers, which pass a job only the variables
+  that they're told to, and run with the rank variables of Slurm, Open MPI, MPICH and PMIx. The
+  scripts **haven't been tried on a real cluster**, and rely on `srun` or `mpiexec` to follow a host
+  file.
 - That kits are written whole or not at all, even after a kill or a power cut, and replace nothing.
+
+These are checked when a job runs: that it was given as many machines as its core map needs, and that
+each process has a rank that's in the map. If not, the job fails.
