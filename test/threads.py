@@ -6,14 +6,20 @@ import os
 import shutil
 import subprocess
 import sys
+from itertools import product
 from pathlib import Path
 
 SHOW_THREADS = Path(__file__).resolve().parent.parent / "fixtures" / "show_threads.py"
 CORES = {0, 1, 2, 3}
+KINDS = ["own", "own_with_openmp", "openmp"]
+# What a profile or a module might have set for other programs.
+PRESETS = [{}, {"OMP_NUM_THREADS": "9"}, {"OMP_PROC_BIND": "master"}, {"OMP_PLACES": "threads(1)"},
+           {"GOMP_CPU_AFFINITY": "0"}]
 
 
-def write_kit(name, processes, threads):
-    machine = {"count": 1, "memory_groups": 2, "cores_per_group": 2, "gib_per_group": 9}
+def write_kit(name, numbering, processes, threads):
+    machine = {"count": 1, "memory_groups": 2, "cores_per_group": 2, "gib_per_group": 9,
+               "core_numbering": numbering}
     queue = {"name": "all", "machine": "this", "time_limit_hours": 1, "price_per_core_hour": 1}
     cluster = {"name": "here", "scheduler": "slurm", "charge_unit": "SU",
                "machines": {"this": machine}, "queues": [queue]}
@@ -26,10 +32,23 @@ def write_kit(name, processes, threads):
     return Path(name, "here")
 
 
-def run_process(kit, rank):
+def run_process(kit, rank, kind, preset):
     """Returns the cores that each of a process's threads may run on."""
-    env = {"PATH": os.environ["PATH"], "SLURM_PROCID": str(rank)}
+    env = {"PATH": os.environ["PATH"], "SLURM_PROCID": str(rank), "KIND": kind, **preset}
     return json.loads(subprocess.check_output(["sh", kit / "process.sh", "1", "1"], env=env))
+
+
+def check_threads(kit, processes, threads, kind, preset):
+    """Every thread can run at once on a core of its own, and no process can take another's."""
+    by_process = [run_process(kit, rank, kind, preset) for rank in range(processes)]
+    case = (kit, kind, preset, by_process)
+    taken = set()
+    for allowed in by_process:
+        assert len(allowed) == threads, case
+        assert any(len(set(choice)) == threads for choice in product(*allowed)), case
+        cores = set().union(*allowed)
+        assert len(cores) == threads and not cores & taken, case
+        taken |= cores
 
 
 def main():
@@ -38,8 +57,11 @@ def main():
         Path(os.environ["SKIP_FILE"]).write_text("needs taskset, libgomp and cores 0 to 3")
         return
 
-    allowed = run_process(write_kit("kits", 1, 4), 0)
-    assert {core for cores in allowed for core in cores} == CORES, allowed
+    shapes = [(1, 4), (1, 3), (2, 2), (3, 1)]
+    for numbering, (processes, threads) in product(["blocks", "interleaved"], shapes):
+        kit = write_kit(f"{numbering}-{processes}x{threads}", numbering, processes, threads)
+        for kind, preset in product(KINDS, PRESETS):
+            check_threads(kit, processes, threads, kind, preset)
 
 
 main()
