@@ -11,6 +11,10 @@
   and every step is taken to last equally long.
 - **May a queue's directives override the plan?** We say no, and refuse the cluster, even if that
   queue wouldn't be chosen or the value is the planned one. That includes a queue's own account.
+- **Should each thread be pinned, or only each process?** A process is pinned to as many cores as it
+  has threads, and the system spreads its threads over them. OpenMP's own pinning is turned off, as
+  it would put all other threads on one core. A pure OpenMP program may run faster with it, and can
+  begin its command with `env OMP_PROC_BIND=close`. The alternative is a field for that.
 
 ## Rules that must always hold
 1. No core is given to two threads, and every thread gets a core that exists.

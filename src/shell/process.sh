@@ -9,4 +9,7 @@ if [ -z "$cores" ]; then
   exit 1
 fi
 
-export OMP_NUM_THREADS="$threads" OMP_PLACES=threads OMP_PROC_BIND=close
+# If OpenMP did any pinning, it would hold the first thread to one core, and every thread that the
+# program started by other means would inherit that core.
+unset OMP_PLACES GOMP_CPU_AFFINITY KMP_AFFINITY
+export OMP_NUM_THREADS="$threads" OMP_PROC_BIND=false
