@@ -5,6 +5,7 @@ import os
 import re
 import shutil
 import subprocess
+import tempfile
 from collections import namedtuple
 from pathlib import Path
 
@@ -12,6 +13,7 @@ PROJECT = Path(__file__).resolve().parent.parent
 EXAMPLES = PROJECT / "examples"
 HERE = Path.cwd()
 KITS = HERE / "it's my kits"
+CLUSTERS = ["aurora", "boreas"]
 AWKWARD_WORDS = ["a b", "", "$HOME", "`id`", "it's", '"', "*", ":", "\\n", "é", "{print}"]
 # Open MPI's, MPICH's, and that of a launcher that only speaks PMIx.
 RANK_VARIABLES = ["OMPI_COMM_WORLD_RANK", "PMI_RANK", "PMIX_RANK"]
@@ -37,6 +39,27 @@ def run(command, cwd=HERE, **env):
 
 def recorded(name):
     return (HERE / name).read_text().splitlines()
+
+
+def example(name):
+    return json.loads((EXAMPLES / f"{name}.json").read_text())
+
+
+def write_kits(computation, clusters):
+    """Returns a new folder that has the clusters' kits."""
+    folder = Path(tempfile.mkdtemp(dir=KITS))
+    files = [HERE / f"description-{number}" for number in range(1 + len(clusters))]
+    for file, description in zip(files, [computation, *clusters]):
+        file.write_text(json.dumps(description))
+    result = run([os.environ["PROGRAM"], *files, "--out", folder])
+    assert result.returncode == 0, result.stderr
+    return folder
+
+
+def kit_with_setup(name, setup):
+    """Returns the kit for one short job with these setup lines."""
+    computation = {**example("ocean"), "processes": 2, "hours": 1, "clusters": {name: {"setup": setup}}}
+    return write_kits(computation, [example(name)]) / name
 
 
 def submit(kit, *arguments, **env):
@@ -159,25 +182,30 @@ def check_failures(kit, job_count):
         assert (result.returncode, jobs) == (2, []), number
 
 
+def check_setup(name):
+    """What the setup lines leave to be done at the end, such as copying results, is done."""
+    (job,) = submit(kit_with_setup(name, ["trap 'echo copied' EXIT"]))[1]
+    assert run_job(job, 1)[0].stdout == "copied\n"
+
+
 def main():
     install_fakes()
-    computation = json.loads((EXAMPLES / "ocean.json").read_text())
+    KITS.mkdir()
+    computation = example("ocean")
     steps = "{restart_step} {first_step} {last_step} {step_count}"
     computation.update(command=["./ocean", steps, *AWKWARD_WORDS], processes=53, steps=10_007)
-    (HERE / "ocean.json").write_text(json.dumps(computation))
-    result = run([os.environ["PROGRAM"], "ocean.json", EXAMPLES / "aurora.json",
-                  EXAMPLES / "boreas.json", "--out", KITS])
-    assert result.returncode == 0, result.stderr
+    kits = write_kits(computation, [example(name) for name in CLUSTERS])
 
     for name, kind, job_count in [("aurora", "standard", 5), ("boreas", "compute", 3)]:
-        machine = json.loads((EXAMPLES / f"{name}.json").read_text())["machines"][kind]
-        check_chain(KITS / name, computation, machine, job_count)
-        check_failures(KITS / name, job_count)
-    check_every_mpi(KITS / "boreas")
-    check_presets(KITS / "boreas", ["PBS_DPREFIX"])
+        machine = example(name)["machines"][kind]
+        check_chain(kits / name, computation, machine, job_count)
+        check_failures(kits / name, job_count)
+        check_setup(name)
+    check_every_mpi(kits / "boreas")
+    check_presets(kits / "boreas", ["PBS_DPREFIX"])
     planned = ["ACCOUNT", "PARTITION", "TIMELIMIT", "MEM_PER_NODE", "MEM_PER_CPU", "EXCLUSIVE",
                "REQUEUE", "ARRAY_INX"]
-    check_presets(KITS / "aurora", [f"SBATCH_{name}" for name in planned], kept=("SBATCH_QOS",))
+    check_presets(kits / "aurora", [f"SBATCH_{name}" for name in planned], kept=("SBATCH_QOS",))
 
 
 main()
