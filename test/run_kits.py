@@ -183,9 +183,21 @@ def check_failures(kit, job_count):
 
 
 def check_setup(name):
-    """What the setup lines leave to be done at the end, such as copying results, is done."""
-    (job,) = submit(kit_with_setup(name, ["trap 'echo copied' EXIT"]))[1]
-    assert run_job(job, 1)[0].stdout == "copied\n"
+    """Whatever state the setup lines leave the shell in, the job runs as it would without them.
+
+    What they leave to be done at the end, such as copying results, is done once, and can tell how
+    the job went.
+    """
+    scratch = HERE / f"scratch-{name}"
+    scratch.mkdir()
+    _, expected = run_job(submit(kit_with_setup(name, []))[1][0], 1)
+    for line in [":", "set -C", "set +e", "set -fu -o pipefail", "set -a", "IFS=1", "set -- a b"]:
+        (job,) = submit(kit_with_setup(name, ["trap 'echo ended $?' EXIT", line]))[1]
+        for machines, program_exit, code, started in [(1, 0, 0, 2), (1, 7, 7, 1), (2, 0, 1, 0)]:
+            result, processes = run_job(job, machines, FAKE_EXIT=str(program_exit), TMPDIR=scratch)
+            assert (result.returncode, result.stdout) == (code, f"ended {code}\n"), (line, result)
+            assert processes == expected[:started], line
+            assert not any(scratch.iterdir()), line
 
 
 def main():
