@@ -157,7 +157,7 @@ fn select(draw: Draw, loads: [Int], mib: Int) -> Text {
 fn check_job(draw: Draw, loads: [Int], job: Int, steps_done: Int) -> (Int, Int) {
   script = kit_file("job-{job}.sh")
   lines = script.lines()
-  arguments = lines[lines.size - 1].words().list()
+  arguments = lines[lines.size - 2].words().list()
   (first, last) = (number(arguments[2]), number(arguments[3]))
   expect steps_done + 1 == first <= last <= draw.steps
   expect last == draw.steps or last % draw.interval() == 0
@@ -169,8 +169,8 @@ fn check_job(draw: Draw, loads: [Int], job: Int, steps_done: Int) -> (Int, Int) 
   mib = (loads.max() else 0) * draw.process_mib()
   expect mib * 10 <= draw.groups * draw.group_tenths * 1024
 
-  expect lines.has("machines={loads.size}")
-  launcher = lines[lines.size - 2]
+  expect lines.has("  machines={loads.size}")
+  launcher = lines[lines.size - 3]
   if draw.is_pbs {
     expect launcher.contains(" -n {draw.processes()} ")
     expect directives_of(script, "#PBS ") == [

@@ -16,6 +16,14 @@ pub fn job(computation: Computation, cluster: Cluster, plan: Plan, number: Int) 
   part = plan.chain.job(number)
   name = "{computation.name}-{number}"
   setup = (cluster.setup + site.setup).map(line => "{line}\n").join("")
+  launch = """
+    machines={plan.placement.machines}
+    list_machines() \{ {schedulers.list_machines(scheduler)}; }
+
+    {find_hosts}
+    {schedulers.launcher(scheduler, plan.placement.processes)} \\
+      sh "$JOBKIT_DIR/process.sh" {part.first} {part.last}
+    """
   """
     #!/bin/bash -l
     {schedulers.directives(scheduler, plan, part, name, site.account)}
@@ -24,14 +32,15 @@ pub fn job(computation: Computation, cluster: Cluster, plan: Plan, number: Int) 
     : "$\{JOBKIT_DIR:?start this job with submit.sh}"
     cd {schedulers.work_folder(scheduler)}
     {setup}
-    machines={plan.placement.machines}
-    list_machines() \{ {schedulers.list_machines(scheduler)}; }
-
-    {find_hosts}
-    {schedulers.launcher(scheduler, plan.placement.processes)} \\
-      sh "$JOBKIT_DIR/process.sh" {part.first} {part.last}
+    # This is a subshell, so that its trap doesn't replace one that was set above.
+    (
+    {indented(launch)})
 
     """
+}
+
+fn indented(script: Str) -> Text {
+  script.lines().map(line => if line.is_empty() { "\n" } else { "  {line}\n" }).join("")
 }
 
 // The command is kept here, and not in each job, so that no launcher can take one of its words,

@@ -192,7 +192,7 @@ def check_setup(name):
     scratch.mkdir()
     _, expected = run_job(submit(kit_with_setup(name, []))[1][0], 1)
     for line in [":", "set -C", "set +e", "set -fu -o pipefail", "set -a", "IFS=1", "set -- a b"]:
-        (job,) = submit(kit_with_setup(name, ["trap 'echo ended $?' EXIT", line]))[1]
+        (job,) = submit(kit_with_setup(name, ["""trap 'echo ended "$?"' EXIT""", line]))[1]
         for machines, program_exit, code, started in [(1, 0, 0, 2), (1, 7, 7, 1), (2, 0, 1, 0)]:
             result, processes = run_job(job, machines, FAKE_EXIT=str(program_exit), TMPDIR=scratch)
             assert (result.returncode, result.stdout) == (code, f"ended {code}\n"), (line, result)

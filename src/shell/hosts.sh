@@ -5,7 +5,7 @@ list_machines | awk -v machines="$machines" '
   NR == FNR { if (!seen[$1]++) host[count++] = $1; next }
   FNR > 1 { print host[$2] }
   END { exit count != machines }
-' - "$JOBKIT_DIR/core-map.tsv" > "$hosts" || {
+' - "$JOBKIT_DIR/core-map.tsv" >| "$hosts" || {
   echo "the job wasn't given the $machines machines that its core map needs" >&2
   exit 1
 }
