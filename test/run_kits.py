@@ -200,6 +200,13 @@ def check_setup(name):
             assert not any(scratch.iterdir()), line
 
 
+def check_variables(name):
+    """The program gets the researcher's variables as they were set."""
+    (job,) = submit(kit_with_setup(name, ["export rank=50"]))[1]
+    assert run_job(job, 1)[0].returncode == 0
+    assert "rank=50" in recorded("environment")
+
+
 def main():
     install_fakes()
     KITS.mkdir()
@@ -213,6 +220,7 @@ def main():
         check_chain(kits / name, computation, machine, job_count)
         check_failures(kits / name, job_count)
         check_setup(name)
+        check_variables(name)
     check_every_mpi(kits / "boreas")
     check_presets(kits / "boreas", ["PBS_DPREFIX"])
     planned = ["ACCOUNT", "PARTITION", "TIMELIMIT", "MEM_PER_NODE", "MEM_PER_CPU", "EXCLUSIVE",
