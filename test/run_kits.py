@@ -33,7 +33,7 @@ def install_fakes():
     (HERE / "bin" / "module").symlink_to(shutil.which("true"))
 
 
-def run(command, cwd=HERE, **env):
+def run(command, /, cwd=HERE, **env):
     return subprocess.run(command, cwd=cwd, env={**ENV, **env}, capture_output=True, text=True)
 
 
@@ -62,7 +62,7 @@ def kit_with_setup(name, setup):
     return write_kits(computation, [example(name)]) / name
 
 
-def submit(kit, *arguments, **env):
+def submit(kit, /, *arguments, **env):
     """Returns how submit.sh ended, and the jobs that the scheduler took."""
     (HERE / "submitted").write_text("")
     result = run([kit.relative_to(HERE) / "submit.sh", *arguments], **env)
@@ -201,10 +201,24 @@ def check_setup(name):
 
 
 def check_variables(name):
-    """The program gets the researcher's variables as they were set."""
-    (job,) = submit(kit_with_setup(name, ["export rank=50"]))[1]
-    assert run_job(job, 1)[0].returncode == 0
-    assert "rank=50" in recorded("environment")
+    """The program gets the researcher's variables as they were set, whatever they're called.
+
+    Any lower-case word in a script might be one of its own variables, so all of those are tried.
+    """
+    kit = kit_with_setup(name, [])
+    text = "".join(script.read_text() for script in kit.glob("*.sh"))
+    words = set(re.findall(r"\b(?!jobkit_)[a-z]\w*", text, re.ASCII))
+
+    def changed(job):
+        assert run_job(job, 1)[0].returncode == 0
+        return sorted(word for word in words if f"{word}=mine" not in recorded("environment"))
+
+    (job,) = submit(kit_with_setup(name, [f"export {word}=mine" for word in words]))[1]
+    assert changed(job) == [], changed(job)
+    # Only Slurm passes on the variables of the shell that submits the job.
+    if example(name)["scheduler"] == "slurm":
+        (job,) = submit(kit, **dict.fromkeys(words, "mine"))[1]
+        assert changed(job) == [], changed(job)
 
 
 def main():
