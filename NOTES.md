@@ -43,6 +43,8 @@
   `--comment="see -t"` is refused. A directive may change a job's name or its log.
 - submit.sh ignores the shell's variables that would override the plan, such as `SBATCH_PARTITION`.
   `SBATCH_ACCOUNT` still counts if the computation names no account.
+- The program gets the researcher's variables unchanged, except those whose names begin with
+  `jobkit_` in either case, and those that would change the plan, such as `OMP_NUM_THREADS`.
 - If the scheduler refuses a job, submit.sh stops, and prints the command that goes on from there.
 - An unknown field is refused, and so is an unknown placeholder that mentions a step, or any
   placeholder when `steps` isn't given. An entry in `clusters` for a cluster that isn't on the command

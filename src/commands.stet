@@ -6,7 +6,7 @@ pub type Word = Text
     not has_misspelled_placeholder(it),
     "the placeholders are \{first_step}, \{last_step}, \{step_count} and \{restart_step}"
 
-// Each becomes the shell variable of the same name.
+// Each becomes a shell variable, such as jobkit_first_step.
 type Placeholder = first_step | last_step | step_count | restart_step
 
 fn Placeholder.written(self) -> Text { "\{{@name}}" }
@@ -43,7 +43,7 @@ fn shell_word(word: Str) -> Text {
     placeholder = Placeholder.all.first_where(each => word.bytes[at..].starts_with(each.written()))
       else continue
     quoted.add(quote_part(word[literal_start..at]))
-    quoted.add("\"${placeholder.name}\"")
+    quoted.add("\"$jobkit_{placeholder.name}\"")
     literal_start = at + placeholder.written().size
   }
 

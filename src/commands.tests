@@ -1,10 +1,10 @@
 test "placeholders become variables, and nothing else is expanded" {
   expect shell_line(["./run", `{first_step}`, `--to={last_step}`])
-    == `./run "$first_step" '--to='"$last_step"`
+    == `./run "$jobkit_first_step" '--to='"$jobkit_last_step"`
   expect shell_line([`in {restart_step}.dat`, `{step_count}{step_count}`])
-    == `'in '"$restart_step".dat "$step_count""$step_count"`
+    == `'in '"$jobkit_restart_step".dat "$jobkit_step_count""$jobkit_step_count"`
   expect shell_line(["$HOME", "", "*", `{print}`, `{{last_step}}`])
-    == `'$HOME' '' '*' '{print}' '{'"$last_step"'}'`
+    == `'$HOME' '' '*' '{print}' '{'"$jobkit_last_step"'}'`
 }
 
 test "a word without placeholders reads back as it was" (word: Word) {

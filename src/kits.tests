@@ -169,7 +169,7 @@ fn check_job(draw: Draw, loads: [Int], job: Int, steps_done: Int) -> (Int, Int) 
   mib = (loads.max() else 0) * draw.process_mib()
   expect mib * 10 <= draw.groups * draw.group_tenths * 1024
 
-  expect lines.has("  machines={loads.size}")
+  expect lines.has("  jobkit_machines={loads.size}")
   launcher = lines[lines.size - 3]
   if draw.is_pbs {
     expect launcher.contains(" -n {draw.processes()} ")
@@ -211,7 +211,7 @@ fn check_kit(draw: Draw) {
 
     loads = check_core_map(draw)
     expect loads.size >= draw.min_machines
-    expect kit_file("process.sh").contains("\nthreads={draw.threads()}\n")
+    expect kit_file("process.sh").contains("\njobkit_threads={draw.threads()}\n")
 
     var jobs = 0, steps_done = 0, minutes = 0
     while read_file("kits/here/job-{jobs + 1}.sh") is not none {
@@ -222,7 +222,7 @@ fn check_kit(draw: Draw) {
     }
 
     expect steps_done == draw.steps
-    expect kit_file("submit.sh").contains("\njobs={jobs}\n")
+    expect kit_file("submit.sh").contains("\njobkit_jobs={jobs}\n")
 
     // The estimate is the price of what the scripts ask for.
     charge = hundredths((loads.size * draw.cores() * minutes * draw.price).ceil_div(60))

@@ -67,12 +67,12 @@ pub table list_machines(scheduler: Scheduler) -> Str {
   :pbs   => `cat "$PBS_NODEFILE"`
 }
 
-// The start of a command that runs each rank on its line of the file $hosts.
+// The start of a command that runs each rank on its line of the file $jobkit_hosts.
 pub fn launcher(scheduler: Scheduler, processes: Int) -> Text {
   match scheduler {
-    :slurm => `SLURM_HOSTFILE="$hosts" srun`
+    :slurm => `SLURM_HOSTFILE="$jobkit_hosts" srun`
       + " --ntasks={processes} --distribution=arbitrary --cpu-bind=none --kill-on-bad-exit=1"
-    :pbs => `mpiexec -machinefile "$hosts"` + " -n {processes}"
+    :pbs => `mpiexec -machinefile "$jobkit_hosts"` + " -n {processes}"
   }
 }
 

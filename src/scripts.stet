@@ -1,4 +1,7 @@
 // Writes a kit's shell scripts. The parts that never change are in shell/.
+//
+// The scripts' variables begin with jobkit_, because setting one that the researcher has exported
+// would change it for their program too.
 import ./clusters { Cluster }
 import ./commands
 import ./computations { Computation }
@@ -17,7 +20,7 @@ pub fn job(computation: Computation, cluster: Cluster, plan: Plan, number: Int) 
   name = "{computation.name}-{number}"
   setup = (cluster.setup + site.setup).map(line => "{line}\n").join("")
   launch = """
-    machines={plan.placement.machines}
+    jobkit_machines={plan.placement.machines}
     list_machines() \{ {schedulers.list_machines(scheduler)}; }
 
     {find_hosts}
@@ -51,9 +54,9 @@ pub fn process(computation: Computation, cluster: Cluster) -> Text {
     # usage: process.sh FIRST_STEP LAST_STEP
     # A job starts this once for each process, which it pins to that rank's cores in the core map.
     set -eu
-    rank={schedulers.rank(cluster.scheduler)}
-    threads={computation.threads_per_process}
-    {find_cores}exec taskset -c "$cores" {commands.shell_line(computation.command)}
+    jobkit_rank={schedulers.rank(cluster.scheduler)}
+    jobkit_threads={computation.threads_per_process}
+    {find_cores}exec taskset -c "$jobkit_cores" {commands.shell_line(computation.command)}
 
     """
 }
@@ -67,7 +70,7 @@ pub fn submit(computation: Computation, cluster: Cluster, plan: Plan) -> Text {
     # Submits the jobs so that each waits for the one before it to succeed. Run it from the folder
     # where the command should run. To go on after a job has failed, give that job's number.
     set -eu
-    jobs={plan.chain.jobs}
+    jobkit_jobs={plan.chain.jobs}
     submit() \{
       {schedulers.submit(cluster.scheduler)}
     }

@@ -31,5 +31,5 @@ test "the shell's default account is only overruled if the computation names one
 
 test "a process ends by running the command on its cores" {
   expect process(ocean(), aurora()).lines().last()
-    == `exec taskset -c "$cores" ./ocean '--restore=state-'"$restart_step".nc --stop-after "$last_step"`
+    == `exec taskset -c "$jobkit_cores" ./ocean '--restore=state-'"$jobkit_restart_step".nc --stop-after "$jobkit_last_step"`
 }

@@ -1,22 +1,22 @@
 JOBKIT_DIR=$(CDPATH='' cd -- "$(dirname -- "$0")" && pwd)
 export JOBKIT_DIR
 
-number=${1-1}
-previous=${2-}
-case $number in '' | 0* | *[!0-9]*) number=0 ;; esac
-if ! { [ $# -le 2 ] && [ "$number" -ge 1 ] && [ "$number" -le "$jobs" ]; }; then
-  echo "usage: $0 [FIRST_JOB [AFTER_ID]], where FIRST_JOB is from 1 to $jobs" >&2
+jobkit_number=${1-1}
+jobkit_previous=${2-}
+case $jobkit_number in '' | 0* | *[!0-9]*) jobkit_number=0 ;; esac
+if ! { [ $# -le 2 ] && [ "$jobkit_number" -ge 1 ] && [ "$jobkit_number" -le "$jobkit_jobs" ]; }; then
+  echo "usage: $0 [FIRST_JOB [AFTER_ID]], where FIRST_JOB is from 1 to $jobkit_jobs" >&2
   exit 2
 fi
 
-while [ "$number" -le "$jobs" ]; do
+while [ "$jobkit_number" -le "$jobkit_jobs" ]; do
   # Without an id, the next job would have nothing to wait for.
-  if ! id=$(submit "$JOBKIT_DIR/job-$number.sh" "$previous") || [ -z "$id" ]; then
-    echo "job $number wasn't submitted. To go on, run: $0 $number $previous" >&2
+  if ! jobkit_id=$(submit "$JOBKIT_DIR/job-$jobkit_number.sh" "$jobkit_previous") || [ -z "$jobkit_id" ]; then
+    echo "job $jobkit_number wasn't submitted. To go on, run: $0 $jobkit_number $jobkit_previous" >&2
     exit 1
   fi
 
-  previous=${id%%;*}  # Slurm may add ";cluster".
-  echo "job $number of $jobs is $previous"
-  number=$((number + 1))
+  jobkit_previous=${jobkit_id%%;*}  # Slurm may add ";cluster".
+  echo "job $jobkit_number of $jobkit_jobs is $jobkit_previous"
+  jobkit_number=$((jobkit_number + 1))
 done
