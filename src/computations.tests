@@ -29,3 +29,8 @@ test "a mistake in a computation is refused" {
   expect refusal(`{restart_step}`, `{restore_step}`).starts_with(`"command[1]": the placeholders`)
   expect refusal(`{last_step}`, `10000`).starts_with("with checkpoints, the command needs")
 }
+
+test "so is a placeholder with a format, a sum or a dollar sign" {
+  near_miss = each(`{restart_step:06d}`, `{first_step-1}`, `${restart_step}`)
+  expect refusal(`{restart_step}`, near_miss).starts_with(`"command[1]": the placeholders`)
+}
