@@ -16,3 +16,27 @@ expect has_misspelled_placeholder(each(`{frist_step}`, `a{steps}b`, `{Last_Step}
 expect not has_misspelled_placeholder(each("", `{`, "step}", `{step`, `{print}`, `{"step": 1}`))
 expect says_where_to_stop(["run", each(`-n{step_count}`, `{last_step}`)])
 expect not says_where_to_stop(["run", `{first_step}`, `{restart_step}`, "last_step"])
+
+// Quotation marks would make it the program's own JSON.
+fn without_braces_or_quotes(text: Str) -> Text {
+  text.replace("\{", "").replace("}", "").replace(`"`, "").replace("'", "").replace("\0", "")
+}
+
+test "a placeholder's name in braces is filled in, or else refused" (before: Text, after: Text) {
+  name = each(Placeholder.all).name
+  inside = without_braces_or_quotes(before) + name + without_braces_or_quotes(after)
+  sigil = each("", "$")
+  expect (Word.of("--at={sigil}\{{inside}}.nc") is not none) == (inside == name and sigil == "")
+}
+
+test "a program's own braces are left alone" {
+  expect not has_misspelled_placeholder(
+    each(
+      `{"restart_step": 0}`,
+      `{'restart_step': 0}`,
+      `{last_step: {last_step}}`,
+      `out-{step:06d}.nc`,
+      `${HOME}/{last_step}`,
+    )
+  )
+}
