@@ -46,9 +46,11 @@
 - The program gets the researcher's variables unchanged, except those whose names begin with
   `jobkit_` in either case, and those that would change the plan, such as `OMP_NUM_THREADS`.
 - If the scheduler refuses a job, submit.sh stops, and prints the command that goes on from there.
-- An unknown field is refused, and so is an unknown placeholder that mentions a step, or any
-  placeholder when `steps` isn't given. An entry in `clusters` for a cluster that isn't on the command
-  line is ignored.
+- An unknown field is refused. An entry in `clusters` for a cluster that isn't on the command line is
+  ignored.
+- A placeholder is refused when `steps` isn't given. So is a near miss: a plain name that mentions a
+  step, as in `{steps}`, or a placeholder with anything added, as in `{last_step:06d}` or
+  `${last_step}`. Braces that hold a quotation mark, as JSON's do, are the program's own.
 - Names hold only ASCII letters, digits, `.`, `_` and `-`, and start with a letter or a digit. Two
   clusters' names have to differ in more than case.
 - To keep the arithmetic exact, counts, GiB and prices go up to a billion, hours and overhead minutes

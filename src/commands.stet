@@ -4,22 +4,31 @@ import shlex
 pub type Word = Text
   where not it.bytes.has(0), "can't hold a NUL",
     not has_misspelled_placeholder(it),
-    "the placeholders are \{first_step}, \{last_step}, \{step_count} and \{restart_step}"
+    "the placeholders are \{first_step}, \{last_step}, \{step_count} and \{restart_step}, with no $, format or sum"
 
 // Each becomes a shell variable, such as jobkit_first_step.
 type Placeholder = first_step | last_step | step_count | restart_step
 
 fn Placeholder.written(self) -> Text { "\{{@name}}" }
 
-// Other braces belong to the program, but a name that mentions a step was surely meant for us.
 fn has_misspelled_placeholder(word: Str) -> Bool {
+  // A dollar sign would stay in front of the number, where a shell would take $20 for $2 and a 0.
+  if Placeholder.all.any(each => word.contains("${each.written()}")) { return true }
   word.split('{').list()[1..].any(part => {
-    (name, rest) = part.cut('}')
-    rest is not none
-      and name.bytes.all(byte => byte.is_letter() or byte is '_' | '-' | ' ')
-      and name.lower_ascii().contains("step")
-      and Placeholder.from_name(name) is none
+    (inside, rest) = part.cut('}')
+    rest is not none and is_meant_for_us(inside) and Placeholder.from_name(inside) is none
   })
+}
+
+// Other braces belong to the program, and so do those with quotation marks, as in JSON. But a plain
+// name that mentions a step was surely meant for us, and so was one of ours with a format or a sum.
+fn is_meant_for_us(inside_braces: Str) -> Bool {
+  text = inside_braces.lower_ascii()
+  if text.bytes.all(byte => byte.is_letter() or byte is '_' | '-' | ' ') {
+    return text.contains("step")
+  }
+
+  not (text.has('"') or text.has('\'')) and Placeholder.all.any(each => text.contains(each.name))
 }
 
 pub fn has_placeholder(command: [Word]) -> Bool {
