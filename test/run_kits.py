@@ -151,6 +151,9 @@ def check_every_mpi(kit):
         result, processes = run_job(job, machines, FAKE_RANK_VARIABLE=variable)
         assert (result.returncode, processes) == (0, expected), variable
 
+    # With -V, a job inherits the rank of any process that it was submitted from.
+    assert run_job(job, machines, OMPI_COMM_WORLD_RANK="0")[1] == expected
+
     # A process that can't tell its rank mustn't guess, or all would share the same cores.
     result, processes = run_job(job, machines, FAKE_RANK_VARIABLE="UNKNOWN_RANK")
     assert result.returncode != 0 and processes == []
