@@ -147,16 +147,15 @@ def check_every_mpi(kit):
     job = submit(kit)[1][0]
     machines, _ = machines_asked_for(job.script)
     _, expected = run_job(job, machines)
-    for variable in RANK_VARIABLES:
-        result, processes = run_job(job, machines, FAKE_RANK_VARIABLE=variable)
-        assert (result.returncode, processes) == (0, expected), variable
-
     # With -V, a job inherits the rank of any process that it was submitted from.
-    assert run_job(job, machines, OMPI_COMM_WORLD_RANK="0")[1] == expected
+    for inherited in [{}, dict.fromkeys(RANK_VARIABLES, "0")]:
+        for variable in RANK_VARIABLES:
+            result, processes = run_job(job, machines, FAKE_RANK_VARIABLE=variable, **inherited)
+            assert (result.returncode, processes) == (0, expected), (variable, inherited)
 
-    # A process that can't tell its rank mustn't guess, or all would share the same cores.
-    result, processes = run_job(job, machines, FAKE_RANK_VARIABLE="UNKNOWN_RANK")
-    assert result.returncode != 0 and processes == []
+        # A process that can't tell its rank mustn't guess, or all would share the same cores.
+        result, processes = run_job(job, machines, FAKE_RANK_VARIABLE="UNKNOWN_RANK", **inherited)
+        assert result.returncode != 0 and processes == [], inherited
 
 
 def check_presets(kit, cleared, kept=()):
