@@ -67,12 +67,15 @@ pub table list_machines(scheduler: Scheduler) -> Str {
   :pbs   => `cat "$PBS_NODEFILE"`
 }
 
-// The start of a command that runs each rank on its line of the file $jobkit_hosts.
+// The start of a command that runs each rank on its line of the file $jobkit_hosts. Each MPI only
+// sets its own variable for the rank, so we first clear any that the job inherited.
 pub fn launcher(scheduler: Scheduler, processes: Int) -> Text {
   match scheduler {
     :slurm => `SLURM_HOSTFILE="$jobkit_hosts" srun`
       + " --ntasks={processes} --distribution=arbitrary --cpu-bind=none --kill-on-bad-exit=1"
-    :pbs => `mpiexec -machinefile "$jobkit_hosts"` + " -n {processes}"
+    :pbs => "unset OMPI_COMM_WORLD_RANK PMI_RANK PMIX_RANK\n"
+      + `mpiexec -machinefile "$jobkit_hosts"`
+      + " -n {processes}"
   }
 }
 
