@@ -242,6 +242,9 @@ def main():
     planned = ["ACCOUNT", "PARTITION", "TIMELIMIT", "MEM_PER_NODE", "MEM_PER_CPU", "EXCLUSIVE",
                "REQUEUE", "ARRAY_INX"]
     check_presets(kits / "aurora", [f"SBATCH_{name}" for name in planned], kept=("SBATCH_QOS",))
+    # With no checkpoints, it takes the queue that needs --qos=long.
+    undivided = write_kits({**computation, "checkpoint_every": None}, [example("aurora")])
+    check_presets(undivided / "aurora", ["SBATCH_QOS"])
 
 
 main()
