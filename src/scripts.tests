@@ -1,5 +1,7 @@
+import ./clusters { Queue }
 import ./plans
 import ./samples { aurora, boreas, ocean }
+import ./values { Line }
 
 fn job_script(computation: Computation, cluster: Cluster, number: Int) -> Text {
   job(computation, cluster, plans.cheapest(computation, cluster) else panic("it fits"), number)
@@ -32,4 +34,39 @@ test "the shell's default account is only overruled if the computation names one
 test "a process ends by running the command on its cores" {
   expect process(ocean(), aurora()).lines().last()
     == `exec taskset -c "$jobkit_cores" ./ocean '--restore=state-'"$jobkit_restart_step".nc --stop-after "$jobkit_last_step"`
+}
+
+// The variables that submit.sh clears, for a queue with these directives.
+fn cleared_for(directives: List<Line>) -> Set<Text> {
+  cluster = Cluster { ..aurora(), queues: [Queue { ..aurora().queues[1], directives }] }
+  script = submit(ocean(), cluster, plans.cheapest(ocean(), cluster) else panic("it fits"))
+  lines = script.lines().filter(line => line.starts_with("unset "))
+  Set.of(lines.flat_map(line => line.words().map(name => Text(name))))
+}
+
+test "a queue's directives outrank the shell's variables for them, and no others" {
+  (option, variables) = each(
+    ("--qos", "SBATCH_QOS"),
+    ("-q", "SBATCH_QOS"),
+    ("--constraint", "SBATCH_CONSTRAINT"),
+    ("--constr", "SBATCH_CONSTRAINT"),
+    ("-HC", "SBATCH_CONSTRAINT"),
+    ("--reservation", "SBATCH_RESERVATION"),
+    ("--clusters", "SBATCH_CLUSTERS SLURM_CLUSTERS"),
+    ("-M", "SBATCH_CLUSTERS SLURM_CLUSTERS"),
+    ("--gres", "SBATCH_GRES"),
+    ("--gres-flags", "SBATCH_GRES_FLAGS"),
+    ("--gpus", "SBATCH_GPUS"),
+    ("-G", "SBATCH_GPUS"),
+    ("--gpus-per-node", "SBATCH_GPUS_PER_NODE"),
+    ("--gpus-per-task", "SBATCH_GPUS_PER_TASK"),
+    ("--hint", "SBATCH_HINT SLURM_HINT"),
+    ("--threads-per-core", "SBATCH_THREADS_PER_CORE"),
+    ("--mem-bind", "SBATCH_MEM_BIND"),
+    ("--mail-type", ""),
+  )
+  attached = if option.starts_with("--") { "{option}=x" } else { "{option}x" }
+  directive = each("{option} x", attached, "--nice=1 '{attached}'")
+  expect cleared_for(["--hold", directive])
+    == cleared_for([]).union(Set.of(variables.words().map(name => Text(name))))
 }
