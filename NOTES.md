@@ -42,7 +42,8 @@
 - Each word of a directive is checked as if it were an option, even in quotes, so
   `--comment="see -t"` is refused. A directive may change a job's name or its log.
 - submit.sh ignores the shell's variables that would override the plan, such as `SBATCH_PARTITION`.
-  `SBATCH_ACCOUNT` still counts if the computation names no account.
+  `SBATCH_ACCOUNT` still counts if the computation names no account, and `SBATCH_QOS` and the like
+  if the queue's directives don't set that option.
 - The program gets the researcher's variables unchanged, except those whose names begin with
   `jobkit_` in either case, and those that would change the plan, such as `OMP_NUM_THREADS`.
 - If the scheduler refuses a job, submit.sh stops, and prints the command that goes on from there.

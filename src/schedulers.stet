@@ -1,6 +1,7 @@
 // All that differs between Slurm and PBS.
 import ./chains { Job }
-import ./clusters { Scheduler }
+import ./clusters { Queue, Scheduler }
+import ./overrides
 import ./placements { Placement }
 import ./plans { Plan }
 
@@ -87,12 +88,12 @@ pub table rank(scheduler: Scheduler) -> Str {
 
 // The variables that would outrank a script's directives, if they're set where it's submitted. With
 // no account in the script, SBATCH_ACCOUNT is the researcher's default, and is left alone.
-pub fn overriding_variables(scheduler: Scheduler, has_account: Bool) -> List<Text> {
+pub fn overriding_variables(scheduler: Scheduler, queue: Queue, has_account: Bool) -> List<Text> {
   match scheduler {
     :slurm => {
       var names = slurm_variables.words().map(name => "SBATCH_{name}")
       if has_account { names.push("SBATCH_ACCOUNT") }
-      names
+      names + queue.directives.flat_map(directive => overrides.slurm_variables_against(directive))
     }
     :pbs => ["PBS_DPREFIX"]  // qsub would look for another prefix, and skip every directive.
   }

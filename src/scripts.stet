@@ -63,7 +63,7 @@ pub fn process(computation: Computation, cluster: Cluster) -> Text {
 
 pub fn submit(computation: Computation, cluster: Cluster, plan: Plan) -> Text {
   has_account = computation.site(cluster.name).account is not none
-  variables = schedulers.overriding_variables(cluster.scheduler, has_account)
+  variables = schedulers.overriding_variables(cluster.scheduler, plan.queue, has_account)
   """
     #!/bin/sh
     # usage: submit.sh [FIRST_JOB [AFTER_ID]]
