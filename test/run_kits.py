@@ -3,6 +3,7 @@
 import json
 import os
 import re
+import shlex
 import shutil
 import subprocess
 import tempfile
@@ -70,6 +71,11 @@ def submit(kit, /, *arguments, **env):
     jobs = [Job(**{**each, "script": Path(each["script"])}) for each in records]
     assert all(job.script.parent == kit for job in jobs)
     return result, jobs
+
+
+def advice(result):
+    """Returns the command that submit.sh gave for going on."""
+    return result.stderr.partition("run: ")[2]
 
 
 def links(jobs):
@@ -175,7 +181,7 @@ def check_failures(kit, job_count):
 
     result, jobs = submit(kit, FAKE_REFUSES="102")
     assert (result.returncode, links(jobs)) == (1, [("job-1.sh", None)])
-    assert result.stderr.endswith("submit.sh 2 101\n"), result.stderr
+    assert shlex.split(advice(result)) == [str(kit.relative_to(HERE) / "submit.sh"), "2", "101"]
     assert links(submit(kit, "2", "55")[1])[:2] == [("job-2.sh", "55"), ("job-3.sh", "101")]
     assert links(submit(kit, str(job_count))[1]) == [(f"job-{job_count}.sh", None)]
 
