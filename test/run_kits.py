@@ -63,12 +63,16 @@ def kit_with_setup(name, setup):
     return write_kits(computation, [example(name)]) / name
 
 
+def submitted():
+    records = map(json.loads, recorded("submitted"))
+    return [Job(**{**each, "script": Path(each["script"])}) for each in records]
+
+
 def submit(kit, /, *arguments, **env):
     """Returns how submit.sh ended, and the jobs that the scheduler took."""
     (HERE / "submitted").write_text("")
     result = run([kit.relative_to(HERE) / "submit.sh", *arguments], **env)
-    records = map(json.loads, recorded("submitted"))
-    jobs = [Job(**{**each, "script": Path(each["script"])}) for each in records]
+    jobs = submitted()
     assert all(job.script.parent == kit for job in jobs)
     return result, jobs
 
@@ -190,6 +194,17 @@ def check_failures(kit, job_count):
         assert (result.returncode, jobs) == (2, []), number
 
 
+def check_going_on(kit, job_count):
+    """Wherever the kit is and whichever job is refused, the advice finishes the same chain."""
+    whole = links(submit(kit)[1])
+    for folder in ["plain", "a b", "it's", '"$HOME" `id`;*', "back\\new\\c", "é\n!"]:
+        moved = shutil.copytree(kit, HERE / "moved" / folder / kit.name)
+        for refused in range(101, 101 + job_count):
+            result, _ = submit(moved, FAKE_REFUSES=str(refused))
+            resumed = run(["sh", "-c", advice(result)])
+            assert (resumed.returncode, links(submitted())) == (0, whole), result.stderr
+
+
 def check_setup(name):
     """Whatever state the setup lines leave the shell in, the job runs as it would without them.
 
@@ -240,6 +255,7 @@ def main():
     for name, kind, job_count in [("aurora", "standard", 5), ("boreas", "compute", 3)]:
         machine = example(name)["machines"][kind]
         check_chain(kits / name, computation, machine, job_count)
+        check_going_on(kits / name, job_count)
         check_failures(kits / name, job_count)
         check_setup(name)
         check_variables(name)
