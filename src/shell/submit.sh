@@ -1,6 +1,8 @@
 JOBKIT_DIR=$(CDPATH='' cd -- "$(dirname -- "$0")" && pwd)
 export JOBKIT_DIR
 
+quoted() { printf "'%s'" "$(printf '%s\n' "$1" | sed "s/'/'\\\\''/g")"; }
+
 jobkit_number=${1-1}
 jobkit_previous=${2-}
 case $jobkit_number in '' | 0* | *[!0-9]*) jobkit_number=0 ;; esac
@@ -12,7 +14,8 @@ fi
 while [ "$jobkit_number" -le "$jobkit_jobs" ]; do
   # Without an id, the next job would have nothing to wait for.
   if ! jobkit_id=$(submit "$JOBKIT_DIR/job-$jobkit_number.sh" "$jobkit_previous") || [ -z "$jobkit_id" ]; then
-    echo "job $jobkit_number wasn't submitted. To go on, run: $0 $jobkit_number $jobkit_previous" >&2
+    printf '%s\n' "job $jobkit_number wasn't submitted." \
+      "To go on, run: $(quoted "$0") $jobkit_number $jobkit_previous" >&2
     exit 1
   fi
 
