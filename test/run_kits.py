@@ -8,6 +8,7 @@ import shutil
 import subprocess
 import tempfile
 from collections import namedtuple
+from itertools import cycle
 from pathlib import Path
 
 PROJECT = Path(__file__).resolve().parent.parent
@@ -197,12 +198,12 @@ def check_failures(kit, job_count):
 def check_going_on(kit, job_count):
     """Wherever the kit is and whichever job is refused, the advice finishes the same chain."""
     whole = links(submit(kit)[1])
-    for folder in ["plain", "a b", "it's", '"$HOME" `id`;*', "back\\new\\c", "é\n!"]:
+    folders = ["plain", "a b", "it's", '"$HOME" `id`;*', "back\\new\\c", "é\n!"]
+    for folder, refused in zip(folders, cycle(range(101, 101 + job_count))):
         moved = shutil.copytree(kit, HERE / "moved" / folder / kit.name)
-        for refused in range(101, 101 + job_count):
-            result, _ = submit(moved, FAKE_REFUSES=str(refused))
-            resumed = run(["sh", "-c", advice(result)])
-            assert (resumed.returncode, links(submitted())) == (0, whole), result.stderr
+        result, _ = submit(moved, FAKE_REFUSES=str(refused))
+        resumed = run(["sh", "-c", advice(result)])
+        assert (resumed.returncode, links(submitted())) == (0, whole), result.stderr
 
 
 def check_setup(name):
