@@ -190,6 +190,12 @@ def check_failures(kit, job_count):
     assert links(submit(kit, "2", "55")[1])[:2] == [("job-2.sh", "55"), ("job-3.sh", "101")]
     assert links(submit(kit, str(job_count))[1]) == [(f"job-{job_count}.sh", None)]
 
+    # A job may have been taken though no id came back, and a second copy would repeat its steps.
+    for code in ["0", "1"]:
+        result, jobs = submit(kit, FAKE_LOSES_REPLY="102", FAKE_EXIT=code)
+        assert (result.returncode, len(jobs)) == (1, 2)
+        assert "job 2 may not have been submitted. If it's in the queue, cancel it" in result.stderr
+
     for number in ["0", "02", "x", "", str(job_count + 1), "9" * 30]:
         result, jobs = submit(kit, number)
         assert (result.returncode, jobs) == (2, []), number
