@@ -46,7 +46,8 @@
   if the queue's directives don't set that option.
 - The program gets the researcher's variables unchanged, except those whose names begin with
   `jobkit_` in either case, and those that would change the plan, such as `OMP_NUM_THREADS`.
-- If the scheduler refuses a job, submit.sh stops, and prints the command that goes on from there.
+- If the scheduler gives no id for a job, submit.sh stops, and prints the command that goes on from
+  there. The job may have been queued anyway, so it says to cancel that first.
 - An unknown field is refused. An entry in `clusters` for a cluster that isn't on the command line is
   ignored.
 - A placeholder is refused when `steps` isn't given. So is a near miss: a plain name that mentions a

@@ -14,7 +14,7 @@ fi
 while [ "$jobkit_number" -le "$jobkit_jobs" ]; do
   # Without an id, the next job would have nothing to wait for.
   if ! jobkit_id=$(submit "$JOBKIT_DIR/job-$jobkit_number.sh" "$jobkit_previous") || [ -z "$jobkit_id" ]; then
-    printf '%s\n' "job $jobkit_number wasn't submitted." \
+    printf '%s\n' "job $jobkit_number may not have been submitted. If it's in the queue, cancel it." \
       "To go on, run: $(quoted "$0") $jobkit_number $jobkit_previous" >&2
     exit 1
   fi
