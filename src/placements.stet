@@ -156,3 +156,53 @@ proof fn ranks_are_consecutive(placement: Placement, machine: Size, end: Size) {
 
   if end > 0 { ranks_are_consecutive(placement, machine, end - 1) }
 }
+
+// Processes only share a memory group if that group alone holds them all. One that's alone has
+// enough too, by the claims of `groups_of`.
+pub proof fn no_memory_group_is_overfull(placement: Placement, machine: Size, group: Size) {
+  require machine < placement.machines
+
+  spec sharers = placement.ranks_in(machine, group, placement.processes)
+  claim sharers == 1 or packing.holds(placement.machine, 1, placement.need, sharers)
+
+  sharers_are_consecutive(placement, machine, group, placement.processes)
+}
+
+// How many of the ranks below `end` run in one of a machine's memory groups.
+spec fn Placement.ranks_in(self, machine: Int, group: Int, end: Int) -> Int {
+  if end <= 0 or end > @processes { return 0 }
+  @ranks_in(machine, group, end - 1) + if @is_in(end - 1, machine, group) { 1 } else { 0 }
+}
+
+spec fn Placement.is_in(self, rank: Size, machine: Int, group: Int) -> Bool {
+  rank < @processes
+    and @machine_of(rank) == machine
+    and @groups_of(rank).0 <= group <= @groups_of(rank).1
+}
+
+// The first rank that would run in a memory group.
+spec fn Placement.first_rank_in(self, machine: Size, group: Size) -> Int {
+  if machine >= @machines { return 0 }
+  pool = group / packing.groups_per_pool(@machine, @need)
+  shares.first_in(@processes, @machines, machine)
+    + shares.first_in(@processes_on(machine), packing.pools(@machine, @need), pool)
+}
+
+proof fn sharers_are_consecutive(placement: Placement, machine: Size, group: Size, end: Size) {
+  require machine < placement.machines, end <= placement.processes
+  claim 0
+    <= placement.ranks_in(machine, group, end)
+    <= min(
+      max(end - placement.first_rank_in(machine, group), 0),
+      packing.processes_per_pool(placement.machine, placement.need),
+    )
+
+  if end > 0 {
+    sharers_are_consecutive(placement, machine, group, end - 1)
+    if placement.is_in(end - 1, machine, group) {
+      prove placement.seat_of(end - 1).pool
+        == group / packing.groups_per_pool(placement.machine, placement.need)
+      prove end - 1 == placement.first_rank_in(machine, group) + placement.seat_of(end - 1).slot
+    }
+  }
+}

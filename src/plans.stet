@@ -125,6 +125,10 @@ pub fn consider(computation: Computation, queue: Queue, machine: Machine) -> Ver
 }
 
 pub fn verdict(computation: Computation, cluster: Cluster, queue: Queue) -> Verdict {
+  // `cheapest` is judged by these verdicts, so its claims can't catch one that's wrong.
+  claim cluster.machines.get(queue.machine) is some(machine)
+    and result == consider(computation, queue, machine)
+
   consider(computation, queue, cluster.machine_of(queue))
 }
 
@@ -205,8 +209,31 @@ pub proof fn the_jobs_are_as_described(computation: Computation, cluster: Cluste
   }
 }
 
-// If there's any way to run the computation in a queue, with a layout for each machine and a stop
-// for each job, then the queue is found to fit, and with no more machines or jobs than that.
+// Whether the computation could run in a queue with a layout for each machine and a stop for each
+// job.
+pub spec fn is_way_to_run(
+  computation: Computation,
+  queue: Queue,
+  machine: Machine,
+  layouts: [List<Pool>],
+  stops: [Steps],
+) -> Bool {
+  allows_machines(queue, machine, layouts.size)
+    and every layout in layouts {
+      packing.is_layout(machine, need_of(computation), layout) and packing.processes_in(layout) >= 1
+    }
+    and layouts.sum(layout => packing.processes_in(layout)) == computation.processes
+    and chains.is_division(work_of(computation), queue.limit_minutes(), stops)
+    and stops.size <= queue.max_jobs
+}
+
+// The run and each job's overhead, with a minute a job for rounding.
+pub spec fn most_minutes(computation: Computation, jobs: Int) -> Int {
+  computation.hours.units * 60 / 100 + jobs * (computation.overhead_minutes + 1)
+}
+
+// If there's any way to run the computation in a queue, then the queue is found to fit, and with no
+// more machines or jobs than that.
 pub proof fn no_queue_that_fits_is_turned_down(
   computation: Computation,
   queue: Queue,
@@ -216,18 +243,9 @@ pub proof fn no_queue_that_fits_is_turned_down(
 ) {
   spec need = need_of(computation)
   spec work = work_of(computation)
+  spec minutes = most_minutes(computation, stops.size)
 
-  require allows_machines(queue, machine, layouts.size)
-  require every layout in layouts {
-    packing.is_layout(machine, need, layout) and packing.processes_in(layout) >= 1
-  }
-
-  require layouts.sum(layout => packing.processes_in(layout)) == computation.processes
-  require chains.is_division(work, queue.limit_minutes(), stops), stops.size <= queue.max_jobs
-
-  // Its core-minutes can be counted, with a minute a job for rounding.
-  spec minutes = work.seconds / 60 + stops.size * (work.overhead_minutes + 1)
-
+  require is_way_to_run(computation, queue, machine, layouts, stops)
   require layouts.size * machine.cores() * minutes <= Int.max_value()
 
   claim consider(computation, queue, machine) is :fits(plan)
@@ -246,4 +264,44 @@ pub proof fn no_queue_that_fits_is_turned_down(
     prove 0 <= chain.minutes() <= minutes
     prove layouts.size * machine.cores() * chain.minutes() <= Int.max_value()
   }
+}
+
+// Nobody pays more than they would for a way to run that they had worked out by hand, in any of the
+// cluster's queues, except for a minute a job of rounding.
+pub proof fn no_way_to_run_is_cheaper(
+  computation: Computation,
+  cluster: Cluster,
+  queue: Queue,
+  machine: Machine,
+  layouts: [List<Pool>],
+  stops: [Steps],
+) {
+  require cluster.queues.has(queue), cluster.machines.get(queue.machine) == machine
+  require is_way_to_run(computation, queue, machine, layouts, stops)
+
+  spec price = queue.price_per_core_hour.units
+  spec cores = layouts.size * machine.memory_groups * machine.cores_per_group
+  spec minutes = most_minutes(computation, stops.size)
+
+  require cores * minutes <= Int.max_value()
+
+  claim cheapest(computation, cluster) is some(chosen) and chosen.cost() <= cores * minutes * price
+
+  no_queue_that_fits_is_turned_down(computation, queue, machine, layouts, stops)
+  if verdict(computation, cluster, queue) is :fits(plan) {
+    prove 0 <= plan.chain.minutes() <= minutes
+    prove plan.placement.machines * machine.cores() <= cores
+    products_keep_their_order(
+      plan.placement.machines * machine.cores(),
+      plan.chain.minutes(),
+      cores,
+      minutes,
+    )
+    products_keep_their_order(plan.core_minutes, price, cores * minutes, price)
+  }
+}
+
+proof fn products_keep_their_order(a: Int, b: Int, larger_a: Int, larger_b: Int) {
+  require 0 <= a <= larger_a, 0 <= b <= larger_b
+  claim a * b <= larger_a * larger_b
 }
