@@ -37,7 +37,8 @@
 - Each job of a chain runs to the last checkpoint that it has time for, or to the end of the run.
 - The charge is for all the time that the jobs ask for. It's compared exactly, and printed rounded up
   to two places. A tie goes to the queue with fewer jobs, and then to the one that's listed first.
-- The cheapest cluster is named only if several fit and they all charge in the same unit.
+- The cheapest cluster is named only if several fit and they all charge in the same unit. A tie
+  goes to the first on the command line.
 - The scheduler is told never to restart a job by itself, since that would repeat steps.
 - Each word of a directive is checked as if it were an option, even in quotes, so
   `--comment="see -t"` is refused. A directive may change a job's name or its log.

@@ -34,6 +34,14 @@ test "clusters are only compared if they charge in the same unit" with scenarios
   })
 }
 
+test "of clusters that charge the same, the first is named" with scenarios {
+  with_tool(() => {
+    write_file("twin", boreas_json.replace("boreas", "twin"))
+    expect run_command("ocean twin boreas").stdout.ends_with("The cheapest cluster is twin.\n")
+    expect run_command("ocean boreas twin").stdout.ends_with("The cheapest cluster is boreas.\n")
+  })
+}
+
 test "a cluster where nothing fits says why, and only fails the run if all are so" with scenarios {
   with_tool(() => {
     write_file("wide", ocean_json.replace(`"threads_per_process": 4`, `"threads_per_process": 49`))
