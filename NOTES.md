@@ -15,6 +15,22 @@
   has threads, and the system spreads its threads over them. OpenMP's own pinning is turned off, as
   it would put all other threads on one core. A pure OpenMP program may run faster with it, and can
   begin its command with `env OMP_PROC_BIND=close`. The alternative is a field for that.
+- **Should a directive or a setup line that we don't know be refused?** Both are passed on. So
+  `--tres-per-task=cpu=8` can change the plan, `--gres=gpu:4` can add a charge that isn't estimated,
+  and a pasted `#SBATCH --qos=long` becomes a comment. A setup line such as `cd x && y` doesn't stop
+  the job if its first half fails. The alternative is a list of what's allowed, kept by each site.
+- **Should an exact fit in memory count?** Rounding to whole MiB lets a group of 7.8 GiB hold only one
+  process of 3.9, which can double the charge or rule out a queue. The alternative is to round only
+  each machine's total, and let that fall short of the need by under 1 MiB.
+- **Should a job check that its cores exist?** It trusts the description. If that counts cores that
+  are missing or reserved, `taskset` drops them, and threads share the rest. A machine that numbers
+  a core's hardware threads next to each other can't be described. The alternative is to fail the job.
+- **Should a `clusters` entry that matches no cluster be refused?** It's ignored, so that one
+  description can serve any set of clusters. But `Aurora` for `aurora` then drops the setup lines and
+  charges the default account, which only the estimate's Account line shows.
+- **Must a command with checkpoints say where to start?** Only where to stop is required, as many
+  programs find their own latest checkpoint. One that doesn't would repeat steps, and one that does
+  and is given only `{step_count}` would run too far when a failed job is submitted again.
 
 ## Rules that must always hold
 1. No core is given to two threads, and every thread gets a core that exists.
@@ -49,8 +65,9 @@
   `jobkit_` in either case, and those that would change the plan, such as `OMP_NUM_THREADS`.
 - If the scheduler gives no id for a job, submit.sh stops, and prints the command that goes on from
   there. The job may have been queued anyway, so it says to cancel that first.
-- An unknown field is refused. An entry in `clusters` for a cluster that isn't on the command line is
-  ignored.
+- An empty folder that's given to `--out` is replaced, so it loses its group and any access list. It
+  can't be `.` or a link. A run that's killed leaves .partial-tree-of-NAME beside it, until the next.
+- An unknown field is refused.
 - A placeholder is refused when `steps` isn't given. So is a near miss: a plain name that mentions a
   step, as in `{steps}`, or a placeholder with anything added, as in `{last_step:06d}` or
   `${last_step}`. Braces that hold a quotation mark, as JSON's do, are the program's own.

@@ -8,8 +8,8 @@ divides a long run into chained jobs at its checkpoints, and estimates the charg
     out/jobkit examples/ocean.json examples/aurora.json examples/boreas.json --out kits
 
 That prints an estimate for each cluster, with each queue's charge or why it doesn't fit. Without
-`--out`, nothing is written. With it, the folder has to be new or empty, and gets a kit for each
-cluster where a queue fits:
+`--out`, nothing is written. With it, the folder has to be new, or an empty one that it can replace,
+and gets a kit for each cluster where a queue fits:
 
 | In kits/aurora | What it is |
 |-|-|
@@ -42,7 +42,8 @@ See [examples/ocean.json](examples/ocean.json). A field with a default can be le
 
 In the command, `{first_step}`, `{last_step}` and `{step_count}` stand for one job's part of the run.
 `{restart_step}` is the checkpoint to restore, which is 0 in the first job. With checkpoints, the
-command has to use `{last_step}` or `{step_count}`, so that the program knows where to stop.
+command has to use `{last_step}` or `{step_count}`, so that the program knows where to stop. If it
+uses neither of the other two, the program has to find its own checkpoint.
 
 ## Describing a cluster
 See [examples/aurora.json](examples/aurora.json). A cluster has a `name`, a `scheduler` (`slurm` or
@@ -75,15 +76,19 @@ machines, processes, memory or time, or how it's started, restarted or chained.
 These are proved of every plan, from the numbers in the descriptions:
 - No core is given to two threads. Every thread gets a core that its machine has, in its process's
   memory groups, which are the fewest that hold that process.
+- Processes only share a memory group if it has the cores and the memory for them all.
 - The processes on a machine need no more memory than is asked for, and that's no more than the
   machine has.
 - The jobs cover every step once, in order, and each but the last ends at a checkpoint.
 - Each job asks for the fewest whole minutes that cover its steps and overhead, and keeps to the
   queue's limits on time and machines. The chain keeps to its limit on jobs.
 - If there's any way to run the computation in a queue, that queue is found to fit, with the fewest
-  machines and the fewest jobs. "Any way" keeps to NOTES.md's rules: no machine is idle, and a process
-  that spans memory groups has them to itself. The proof leaves out runs of about 2^63 core-minutes
-  or more.
+  machines and the fewest jobs. "Any way" keeps to NOTES.md's rules: no machine is idle, a process
+  that spans memory groups has them to itself, and memory and time are in whole MiB and minutes. So
+  **an exact fit can be turned down** by rounding, such as two processes of 3.9 GiB in a group of
+  7.8. The proof leaves out runs of about 2^63 core-minutes or more.
+- The chosen plan costs no more than any such way to run in any of the cluster's queues, apart from
+  a minute a job for rounding.
 - A plan's cost is the queue's price for every core of its machines, for the sum of its jobs' minutes.
   Those exceed the run and each job's overhead by less than a minute a job.
 - Of a cluster's queues that fit, none has a plan that costs less than the chosen one, and one is
@@ -93,14 +98,17 @@ The proofs start once the descriptions have been read, and stop at the plan. The
 - Reading the descriptions, and refusing directives that would override the plan. The options that
   are refused come from a list, so **one that isn't listed, such as a site's own, is passed on
   unchecked**. `setup` lines aren't checked either.
-- That no single memory group is overfull, how ties are broken, and which cluster is the cheapest.
+- How ties are broken, and which cluster is the cheapest.
 - Turning a plan into scripts, a core map and an estimate. Kits are written for generated
   descriptions, and each job's directives and steps, each row of the core map and the printed charge
   are checked against the description.
-- Running the scripts. Two kits are submitted to fake schedulers, which pass a job only the variables
-  that they're told to, and run with the rank variables of Slurm, Open MPI, MPICH and PMIx. The
-  scripts **haven't been tried on a real cluster**, and rely on `srun` or `mpiexec` to follow a host
-  file.
+- Running the scripts. Kits are submitted to fake schedulers, which pass a job only the variables
+  that they're told to, and run with the rank variables of Slurm, Open MPI, MPICH and PMIx, and with
+  setup lines that set traps, shell options and variables. The scripts **haven't been tried on a real
+  cluster**, and rely on `srun` or `mpiexec` to follow a host file.
+- That a running process keeps to its cores, with one for each thread. That's tried with the real
+  `taskset` and GNU OpenMP, where those are installed. The system decides which thread runs on which
+  of the process's cores. Nothing checks that a machine really has the cores that were described.
 - That kits are written whole or not at all, even after a kill or a power cut, and replace nothing.
 
 These are checked when a job runs: that it was given as many machines as its core map needs, and that
