@@ -1,24 +1,6 @@
 # Notes
 
 ## Open questions
-- **Is "the cheapest queue" one for each cluster, or one in all?** The spec asks for scripts for
-  several clusters, so each cluster gets a kit for its own cheapest queue.
-- **May a job share a machine with other people's?** A core map can only name cores on a machine
-  that the job has to itself. So jobs take whole machines, and are charged for all of their cores.
-- **May a process straddle memory groups to save a machine?** We say no, since it would run slower
-  than the hours that were stated. It spans several groups only if it's too large for one.
-- **Do the hours depend on the machine?** The spec gives one figure, so it's used for all of them,
-  and every step is taken to last equally long.
-- **May a queue's directives override the plan?** We say no, and refuse the cluster, even if that
-  queue wouldn't be chosen or the value is the planned one. That includes a queue's own account.
-- **Should each thread be pinned, or only each process?** A process is pinned to as many cores as it
-  has threads, and the system spreads its threads over them. OpenMP's own pinning is turned off, as
-  it would put all other threads on one core. A pure OpenMP program may run faster with it, and can
-  begin its command with `env OMP_PROC_BIND=close`. The alternative is a field for that.
-- **Should a directive or a setup line that we don't know be refused?** Both are passed on. So
-  `--tres-per-task=cpu=8` can change the plan, `--gres=gpu:4` can add a charge that isn't estimated,
-  and a pasted `#SBATCH --qos=long` becomes a comment. A setup line such as `cd x && y` doesn't stop
-  the job if its first half fails. The alternative is a list of what's allowed, kept by each site.
 - **Should an exact fit in memory count?** Rounding to whole MiB lets a group of 7.8 GiB hold only one
   process of 3.9, which can double the charge or rule out a queue. The alternative is to round only
   each machine's total, and let that fall short of the need by under 1 MiB.
@@ -43,11 +25,18 @@
 7. What the scheduler is asked for is what was planned and estimated.
 
 ## Other rules
+- Each cluster gets a kit for its own cheapest queue.
+- Jobs take whole machines, since a core map can only name cores on a machine that the job has to
+  itself.
+- One figure of hours serves all machines, and every step is taken to last equally long.
 - A job takes the fewest machines that hold its processes, or the queue's minimum if that's more. A
   queue doesn't fit if its minimum would leave a machine with no process.
 - Processes are spread evenly over machines, and then over memory groups. The first get any extras.
-- A process that spans several memory groups has them to itself. Only cores are pinned, and the
-  operating system is left to take memory from the nearest group.
+- A process spans several memory groups only if it's too large for one, and then has them to itself.
+  Only cores are pinned, and the operating system is left to take memory from the nearest group.
+- Processes are pinned, and threads aren't. OpenMP's own pinning is turned off, as it would put all
+  other threads on one core. A pure OpenMP program can begin its command with
+  `env OMP_PROC_BIND=close` to turn it on.
 - No margin is added to the stated hours or memory. Needs are rounded up to whole minutes and MiB,
   and what a cluster offers is rounded down.
 - Each job of a chain runs to the last checkpoint that it has time for, or to the end of the run.
@@ -56,6 +45,10 @@
 - The cheapest cluster is named only if several fit and they all charge in the same unit. A tie
   goes to the first on the command line.
 - The scheduler is told never to restart a job by itself, since that would repeat steps.
+- Directives never override the plan. The cluster is refused even if that queue wouldn't be chosen,
+  or the value is the planned one. That includes a queue's own account.
+- Other directives, such as `--clusters`, and other setup lines are passed on. So `--gres=gpu:4` can
+  add a charge that isn't estimated, and `cd x && y` doesn't stop the job if its first half fails.
 - Each word of a directive is checked as if it were an option, even in quotes, so
   `--comment="see -t"` is refused. A directive may change a job's name or its log.
 - submit.sh ignores the shell's variables that would override the plan, such as `SBATCH_PARTITION`.
