@@ -108,6 +108,91 @@ test "a computation with no steps runs as one job, or says why it can't" with sc
   })
 }
 
+const flow_json =
+  `{"name": "flow", "command": ["./p"], "processes": 32, "gib_per_process": 3.9, "hours": 10}`
+
+const rome_json = """
+  \{"name": "rome", "scheduler": "slurm", "charge_unit": "SU",
+  "machines": \{"n": \{"count": 10, "memory_groups": 2, "cores_per_group": 16, "gib_per_group": 62.4}},
+  "queues": [\{"name": "day", "machine": "n", "time_limit_hours": 24, "price_per_core_hour": 1}]}
+  """
+
+fn run_on(computation: Str, cluster: Str) -> CommandResult {
+  write_file("computation", computation)
+  write_file("cluster", cluster)
+  run_command("computation cluster --out kits")
+}
+
+test "processes that exactly fill a machine's memory take one machine" with scenarios {
+  with_tool(() => {
+    expect run_on(flow_json, rome_json) == CommandResult {
+      stdout: """
+        rome: queue day, for up to 320.00 SU
+          Machines  1 of kind n, each with 32 processes of 1 thread
+          Cores     32 in use, of the 32 that are charged for
+          Memory    127795 MiB of each machine's 127795
+          Time      10h00m in 1 job
+          Charge    320.00 core-hours at 1 SU
+          Account   your default
+
+          day  320.00 SU  1 machine, 1 job
+
+        """,
+    }
+
+    expect read_file("kits/rome/job-1.sh") is some(job) and job.contains("#SBATCH --mem=127795M\n")
+  })
+}
+
+test "a thousandth of a GiB more takes two, and their total is rounded up once" with scenarios {
+  with_tool(() => {
+    expect run_on(flow_json.replace("3.9", "3.901"), rome_json) == CommandResult {
+      stdout: """
+        rome: queue day, for up to 640.00 SU
+          Machines  2 of kind n, each with 16 processes of 1 thread
+          Cores     32 in use, of the 64 that are charged for
+          Memory    63914 MiB of each machine's 127795
+          Time      10h00m in 1 job
+          Charge    640.00 core-hours at 1 SU
+          Account   your default
+
+          day  640.00 SU  2 machines, 1 job
+
+        """,
+    }
+  })
+}
+
+test "a process that exactly fills two memory groups spans just those" with scenarios {
+  with_tool(() => {
+    computation = flow_json.replace("32", "2").replace("3.9", "15.6")
+    cluster = rome_json
+      .replace("slurm", "pbs")
+      .replace(
+        `"memory_groups": 2, "cores_per_group": 16, "gib_per_group": 62.4`,
+        `"memory_groups": 4, "cores_per_group": 2, "gib_per_group": 7.8`,
+      )
+    expect run_on(computation, cluster) == CommandResult {
+      stdout: """
+        rome: queue day, for up to 80.00 SU
+          Machines  1 of kind n, each with 2 processes of 1 thread
+          Cores     2 in use, of the 8 that are charged for
+          Memory    31948 MiB of each machine's 31948
+          Time      10h00m in 1 job
+          Charge    80.00 core-hours at 1 SU
+          Account   your default
+
+          day  80.00 SU  1 machine, 1 job
+
+        """,
+    }
+
+    expect read_file("kits/rome/job-1.sh") is some(job) and job.contains(":mem=31948mb\n")
+    expect read_file("kits/rome/core-map.tsv")
+      == "rank\tmachine\tmemory_groups\tcores\n0\t0\t0-1\t0\n1\t0\t2-3\t4\n"
+  })
+}
+
 test "a kit has its estimate and its core map" with scenarios {
   with_tool(() => {
     write_file("three", ocean_json.replace(`"processes": 50`, `"processes": 3`))
