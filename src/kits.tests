@@ -17,6 +17,7 @@ data Draw {
   extra_processes: Several,
   thread_pick: Several,
   memory_pick: Several,
+  has_spare_memory: Bool,  // Without it, processes often fill their memory groups exactly.
   steps: Several,
   interval_pick: Few,
   run_tenths: Many,  // Time is in tenths of an hour.
@@ -31,17 +32,22 @@ fn Draw.processes(self) -> Int { @min_machines + @extra_processes - 1 }
 fn Draw.threads(self) -> Int { 1 + (@thread_pick - 1) % @cores() }
 fn Draw.interval(self) -> Int { min(@interval_pick, @steps) }
 
-// In hundredths of a GiB. It's less than a machine's, to leave room for rounding.
+// In hundredths of a GiB.
 fn Draw.process_hundredths(self) -> Int {
-  10 * (1 + (@memory_pick - 1) % (@groups * @group_tenths)) - 1
+  10 * (1 + (@memory_pick - 1) % (@groups * @group_tenths)) - if @has_spare_memory { 1 } else { 0 }
 }
 
 fn Draw.limit_tenths(self) -> Int {
   (@run_tenths * @interval()).ceil_div(@steps) + @overhead_minutes.ceil_div(6) + @spare_tenths - 1
 }
 
-fn Draw.process_mib(self) -> Int { (@process_hundredths() * 1024).ceil_div(100) }
-fn Draw.group_mib(self) -> Int { @group_tenths * 1024 / 10 }
+fn Draw.group_hundredths(self) -> Int { @group_tenths * 10 }
+fn Draw.machine_mib(self) -> Int { @groups * @group_tenths * 1024 / 10 }
+
+// What's asked of every machine, if the processes are spread over them like this.
+fn Draw.asked_mib(self, loads: [Int]) -> Int {
+  min(((loads.max() else 0) * @process_hundredths() * 1024).ceil_div(100), @machine_mib())
+}
 
 fn tenths(count: Int) -> Text { "{count / 10}.{count % 10}" }
 fn hundredths(count: Int) -> Text { "{count / 100}.{(count % 100).zero_pad(2)}" }
@@ -97,7 +103,7 @@ fn check_core_map(draw: Draw) -> List<Int> {
   // A process takes the fewest memory groups that hold it.
   var span = 1
   while span * draw.cores_per_group < draw.threads()
-      or span * draw.group_mib() < draw.process_mib() {
+      or span * draw.group_hundredths() < draw.process_hundredths() {
     span += 1
   }
 
@@ -126,7 +132,9 @@ fn check_core_map(draw: Draw) -> List<Int> {
   }
 
   expect taken.size == draw.processes() * draw.threads()
-  expect sharers.all((_, count) => count * draw.process_mib() <= span * draw.group_mib())
+  expect sharers.all(
+    (_, count) => count * draw.process_hundredths() <= span * draw.group_hundredths()
+  )
   expect span == 1 or sharers.all((_, count) => count == 1)
   loads
 }
@@ -166,7 +174,8 @@ fn check_job(draw: Draw, loads: [Int], job: Int, steps_done: Int) -> (Int, Int) 
   expect minutes <= draw.limit_tenths() * 6
   time = "{(minutes / 60).zero_pad(2)}:{(minutes % 60).zero_pad(2)}:00"
 
-  mib = (loads.max() else 0) * draw.process_mib()
+  mib = draw.asked_mib(loads)
+  expect (mib + 1) * 100 > (loads.max() else 0) * draw.process_hundredths() * 1024
   expect mib * 10 <= draw.groups * draw.group_tenths * 1024
 
   expect lines.has("  jobkit_machines={loads.size}")
@@ -227,6 +236,8 @@ fn check_kit(draw: Draw) {
     // The estimate is the price of what the scripts ask for.
     charge = hundredths((loads.size * draw.cores() * minutes * draw.price).ceil_div(60))
     expect result.stdout.starts_with("here: queue cheap, for up to {charge} SU\n")
+    memory = "{draw.asked_mib(loads)} MiB of each machine's {draw.machine_mib()}"
+    expect result.stdout.contains("\n  Memory    {memory}\n")
   })
 }
 
@@ -246,6 +257,7 @@ test "so do those for unequal machines, and for processes that span groups" with
     extra_processes: 5,
     thread_pick,
     memory_pick,
+    has_spare_memory: true,
     steps: 11,
     interval_pick: 3,
     run_tenths: 100,

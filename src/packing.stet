@@ -3,15 +3,17 @@
 // A process stays inside one memory group. Only if it's too large for one does it span several,
 // which it then has to itself. Either way, the groups that a process runs in are called its pool.
 import ./clusters { Machine }
-import ./values { Count, Mib }
+import ./values { Count, Gib, Mib }
 
 // What one process needs.
-pub data Need { threads: Count, mib: Mib }
+pub data Need { threads: Count, gib: Gib }
+
+pub fn Need.mib(self) -> Mib { (@gib.units * 1024).ceil_div(1000) }
 
 pub fn groups_per_pool(machine: Machine, need: Need) -> Size {
   claim result >= 1 and holds(machine, result, need, 1) and not holds(machine, result - 1, need, 1)
 
-  max(need.threads.ceil_div(machine.cores_per_group), need.mib.ceil_div(machine.mib_per_group()))
+  max(need.threads.ceil_div(machine.cores_per_group), need.mib().ceil_div(machine.mib_per_group()))
 }
 
 pub fn pools(machine: Machine, need: Need) -> Size {
@@ -23,7 +25,7 @@ pub fn processes_per_pool(machine: Machine, need: Need) -> Size {
   claim not holds(machine, groups_per_pool(machine, need), need, result + 1)
 
   if groups_per_pool(machine, need) > 1 { return 1 }
-  min(machine.cores_per_group / need.threads, machine.mib_per_group() / need.mib)
+  min(machine.cores_per_group / need.threads, machine.mib_per_group() / need.mib())
 }
 
 pub fn capacity(machine: Machine, need: Need) -> Size {
@@ -33,10 +35,11 @@ pub fn capacity(machine: Machine, need: Need) -> Size {
   pools(machine, need) * processes_per_pool(machine, need)
 }
 
-// Whether this many memory groups have the cores and the memory for this many processes.
+// Whether this many memory groups have the cores and the memory for this many processes. It goes by
+// the GiB as they were written, so no rounding can make it true or false.
 pub spec fn holds(machine: Machine, groups: Int, need: Need, processes: Int) -> Bool {
   processes * need.threads <= groups * machine.cores_per_group
-    and processes * need.mib <= groups * machine.mib_per_group()
+    and processes * need.gib.units <= groups * machine.gib_per_group.units
 }
 
 // Some of a machine's memory groups, and how many processes run in them.
@@ -82,11 +85,13 @@ proof fn no_pool_is_denser(machine: Machine, need: Need, pool: Pool) {
 
 test "cores or memory limit a machine, a group at a time" {
   machine = Machine { count: 1, memory_groups: 4, cores_per_group: 6, gib_per_group: 1 }
-  expect capacity(machine, Need { threads: 1, mib: 1 }) == 24
-  expect capacity(machine, Need { threads: 4, mib: 1 }) == 4
-  expect capacity(machine, Need { threads: 1, mib: 512 }) == 8
-  expect capacity(machine, Need { threads: 1, mib: 513 }) == 4
-  expect capacity(machine, each(Need { threads: 7, mib: 1 }, Need { threads: 1, mib: 1025 })) == 2
-  expect capacity(machine, Need { threads: 24, mib: 4096 }) == 1
-  expect capacity(machine, each(Need { threads: 25, mib: 1 }, Need { threads: 1, mib: 4097 })) == 0
+  expect capacity(machine, Need { threads: 1, gib: 0.001 }) == 24
+  expect capacity(machine, Need { threads: 4, gib: 0.001 }) == 4
+  expect capacity(machine, Need { threads: 1, gib: 0.5 }) == 8
+  expect capacity(machine, Need { threads: 1, gib: 0.501 }) == 4
+  expect capacity(machine, each(Need { threads: 7, gib: 0.001 }, Need { threads: 1, gib: 1.001 }))
+    == 2
+  expect capacity(machine, Need { threads: 24, gib: 4 }) == 1
+  expect capacity(machine, each(Need { threads: 25, gib: 0.001 }, Need { threads: 1, gib: 4.001 }))
+    == 0
 }

@@ -44,9 +44,9 @@ pub fn Placement.processes_on(self, machine: Size) -> Size {
 // The memory to ask for on each machine, which is what the fullest one needs.
 pub fn Placement.mib_per_machine(self) -> Int {
   claim result <= @machine.mib()
-  claim every machine in 0..@machines { @processes_on(machine) * @need.mib <= result }
+  claim every machine in 0..@machines { @processes_on(machine) * @need.mib() <= result }
 
-  @processes_on(0) * @need.mib
+  @processes_on(0) * @need.mib()
 }
 
 fn Placement.seat_of(self, rank: Size) -> Seat {
@@ -134,7 +134,7 @@ spec fn group_of(machine: Machine, core: Int) -> Int {
 // Adding up the processes that are really put on a machine gives no more than is asked for.
 pub proof fn no_machine_runs_out_of_memory(placement: Placement, machine: Size) {
   require machine < placement.machines
-  claim placement.ranks_on(machine, placement.processes) * placement.need.mib
+  claim placement.ranks_on(machine, placement.processes) * placement.need.mib()
     <= placement.mib_per_machine()
     <= placement.machine.mib()
 

@@ -1,4 +1,5 @@
 import ./clusters { CoreNumbering }
+import ./values { Thousandths }
 
 type Few = Int where 1 <= it <= 6
 type Several = Int where 1 <= it <= 40
@@ -12,20 +13,20 @@ fn two_groups_of_four(core_numbering: CoreNumbering) -> Machine {
 }
 
 test "processes are balanced over machines, and then over memory groups" {
-  placement = Placement(two_groups_of_four(:blocks), Need { threads: 2, mib: 100 }, 5, 2)
+  placement = Placement(two_groups_of_four(:blocks), Need { threads: 2, gib: 0.125 }, 5, 2)
   expect List.filled_by(5, rank => (placement.machine_of(rank), cores_of(placement, rank)))
     == [(0, [0, 1]), (0, [2, 3]), (0, [4, 5]), (1, [0, 1]), (1, [4, 5])]
-  expect placement.mib_per_machine() == 300
+  expect placement.mib_per_machine() == 384
 }
 
 test "interleaved cores stay in their memory group" {
-  placement = Placement(two_groups_of_four(:interleaved), Need { threads: 3, mib: 1 }, 2, 1)
+  placement = Placement(two_groups_of_four(:interleaved), Need { threads: 3, gib: 0.001 }, 2, 1)
   expect cores_of(placement, 0) == [0, 2, 4]
   expect cores_of(placement, 1) == [1, 3, 5]
 }
 
 test "a process that's too large for one group is balanced over several" {
-  placement = Placement(two_groups_of_four(:blocks), Need { threads: 5, mib: 1 }, 1, 1)
+  placement = Placement(two_groups_of_four(:blocks), Need { threads: 5, gib: 0.001 }, 1, 1)
   expect cores_of(placement, 0) == [0, 1, 2, 4, 5]
   expect placement.groups_of(0) == (0, 1)
 }
@@ -38,21 +39,13 @@ test "a process keeps to its memory groups, and none of those is overfull" (
   fifths_of_a_group: Few,
   processes: Several,
 ) {
-  // 0.977 GiB is 1,000 MiB.
-  machine = Machine {
-    count: 99,
-    memory_groups,
-    cores_per_group,
-    gib_per_group: 0.977,
-    core_numbering,
-  }
-
-  need = Need { threads, mib: 200 * fifths_of_a_group }
+  machine = Machine { count: 99, memory_groups, cores_per_group, gib_per_group: 1, core_numbering }
+  need = Need { threads, gib: Thousandths.units(200 * fifths_of_a_group) }
   capacity = packing.capacity(machine, need)
   if capacity == 0 { return }
   placement = Placement(machine, need, processes, processes.ceil_div(capacity))
 
-  var taken = Set<(Int, Int)>(), mib_used = Map<(Int, Int), Int>()
+  var taken = Set<(Int, Int)>(), used = Map<(Int, Int), Int>()
   for rank in 0..processes {
     on = Int(placement.machine_of(rank))
     (first, last) = placement.groups_of(rank)
@@ -63,10 +56,10 @@ test "a process keeps to its memory groups, and none of those is overfull" (
     }
 
     for group in first..=last {
-      mib_used.get_or_insert((on, group), 0) += need.mib.ceil_div(last - first + 1)
+      used.get_or_insert((on, group), 0) += need.gib.units.ceil_div(last - first + 1)
     }
   }
 
   expect taken.size == processes * threads
-  expect mib_used.all((_, mib) => mib <= 1000)
+  expect used.all((_, thousandths) => thousandths <= 1000)
 }

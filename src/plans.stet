@@ -45,9 +45,9 @@ pub fn Plan.cost(self) -> i128 {
 
 pub fn need_of(computation: Computation) -> Need {
   claim result.threads == computation.threads_per_process
-  claim (result.mib - 1) * 1000 < computation.gib_per_process.units * 1024 <= result.mib * 1000
+  claim result.gib == computation.gib_per_process
 
-  Need { threads: computation.threads_per_process, mib: computation.mib_per_process() }
+  Need { threads: computation.threads_per_process, gib: computation.gib_per_process }
 }
 
 // A run with no stated steps is one long step.
@@ -86,7 +86,7 @@ fn place(computation: Computation, queue: Queue, machine: Machine) -> Placement 
 
   need = need_of(computation)
   if need.threads > machine.cores() { fail Misfit.too_few_cores(machine.cores()) }
-  if need.mib > machine.mib() { fail Misfit.too_little_memory(machine.mib()) }
+  if need.mib() > machine.mib() { fail Misfit.too_little_memory(machine.mib()) }
 
   processes = computation.processes
   needed = max(processes.ceil_div(packing.capacity(machine, need)), queue.min_machines)
@@ -186,9 +186,9 @@ pub proof fn the_machines_are_as_described(
   if cheapest(computation, cluster) is some(chosen) {
     spec count = chosen.placement.processes_on(chosen.placement.machine_of(rank))
     prove chosen.placement.need == need_of(computation)
-    prove count * chosen.placement.need.mib <= chosen.placement.mib_per_machine()
+    prove count * chosen.placement.need.mib() <= chosen.placement.mib_per_machine()
     prove count * computation.gib_per_process.units * 1024
-      <= count * chosen.placement.need.mib * 1000
+      <= count * chosen.placement.need.mib() * 1000
   }
 }
 

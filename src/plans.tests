@@ -1,7 +1,7 @@
 import ./clusters { Price }
 import ./computations { Overhead, Steps }
 import ./samples { aurora, boreas, ocean }
-import ./values { Gib, Hours }
+import ./values { Gib, Hours, Thousandths }
 
 // Returns the chosen queue, and how many machines and jobs it takes.
 fn choice(computation: Computation, cluster: Cluster) -> (Text, Int, Int)? {
@@ -96,11 +96,11 @@ test "no size of computation, machine or queue overflows" (
 type Few = Int where 1 <= it <= 4
 type Several = Int where 1 <= it <= 12
 
-// A queue and its machines, in whole GiB, hours and units of charge.
+// A queue and its machines, in portions of memory, and whole hours and units of charge.
 data Offer {
   groups: Few,
   cores: Few,
-  gib: Few,
+  memory: Few,
   machines: Several,
   least: Few,
   hours: Several,
@@ -108,23 +108,23 @@ data Offer {
 }
 
 // A computation whose steps take an hour each, and whose jobs take an hour more.
-data Request { processes: Several, threads: Few, gib: Few, steps: Several, interval: Few }
+data Request { processes: Several, threads: Few, memory: Few, steps: Several, interval: Few }
 
 // Fills machines and jobs one at a time, and returns the charge if everything fitted.
 fn plain_charge(request: Request, offer: Offer) -> Int? {
-  var per_machine = 0, cores = 0, gib = 0
+  var per_machine = 0, cores = 0, memory = 0
   for _ in 0..offer.groups {
     cores += offer.cores
-    gib += offer.gib
-    if cores < request.threads or gib < request.gib { continue }
-    while cores >= request.threads and gib >= request.gib {
+    memory += offer.memory
+    if cores < request.threads or memory < request.memory { continue }
+    while cores >= request.threads and memory >= request.memory {
       per_machine += 1
       cores -= request.threads
-      gib -= request.gib
+      memory -= request.memory
     }
 
     cores = 0
-    gib = 0
+    memory = 0
   }
 
   var machines = Int(offer.least)
@@ -143,17 +143,20 @@ fn plain_charge(request: Request, offer: Offer) -> Int? {
   machines * offer.groups * offer.cores * hours * offer.price
 }
 
+// The size of a portion makes no difference to what fits, though it's seldom a whole number of MiB.
 test "the chosen queue and its charge match a plain model's" (
   request: Request,
   offers: [Offer; 4],
+  portion_thousandths: Count,
 ) {
+  portion = Thousandths.units(portion_thousandths)
   var machines = Map<Text, Machine>(), queues = List<Queue>()
   for index, offer in offers {
     machines["m{index}"] = Machine {
       count: offer.machines,
       memory_groups: offer.groups,
       cores_per_group: offer.cores,
-      gib_per_group: Gib(offer.gib),
+      gib_per_group: portion * offer.memory,
     }
 
     queues.push(Queue {
@@ -169,7 +172,7 @@ test "the chosen queue and its charge match a plain model's" (
     ..ocean(),
     processes: request.processes,
     threads_per_process: request.threads,
-    gib_per_process: Gib(request.gib),
+    gib_per_process: portion * request.memory,
     hours: Hours(request.steps),
     steps: request.steps,
     checkpoint_every: min(request.interval, request.steps),
