@@ -1,9 +1,6 @@
 # Notes
 
 ## Open questions
-- **Should an exact fit in memory count?** Rounding to whole MiB lets a group of 7.8 GiB hold only one
-  process of 3.9, which can double the charge or rule out a queue. The alternative is to round only
-  each machine's total, and let that fall short of the need by under 1 MiB.
 - **Should a job check that its cores exist?** It trusts the description. If that counts cores that
   are missing or reserved, `taskset` drops them, and threads share the rest. A machine that numbers
   a core's hardware threads next to each other can't be described. The alternative is to fail the job.
@@ -16,8 +13,10 @@
 
 ## Rules that must always hold
 1. No core is given to two threads, and every thread gets a core that exists.
-2. No machine is asked for more memory than it has, and every process gets the memory it needs.
-3. The cheapest queue that fits is chosen, and a queue that fits is never turned down.
+2. No machine is asked for more memory than it has, and what's asked for is never a whole MiB short
+   of what its processes need.
+3. The cheapest queue that fits is chosen, and a queue that fits is never turned down. None is
+   turned down, or given an extra machine, because memory was rounded.
 4. Chained jobs break only at checkpoints, and together cover every step once, in order.
 5. Every job asks for enough time for its steps, and for no more time or machines than its queue
    allows.
@@ -37,8 +36,12 @@
 - Processes are pinned, and threads aren't. OpenMP's own pinning is turned off, as it would put all
   other threads on one core. A pure OpenMP program can begin its command with
   `env OMP_PROC_BIND=close` to turn it on.
-- No margin is added to the stated hours or memory. Needs are rounded up to whole minutes and MiB,
-  and what a cluster offers is rounded down.
+- No margin is added to the stated hours or memory. The time that's needed is rounded up to whole
+  minutes, and a queue's limit is rounded down.
+- What fits, and how many groups a process spans, is decided from the GiB as they're written. A job
+  asks every machine for the total that its fullest one needs, rounded up once to whole MiB, or for
+  the machine's whole memory, rounded down once, if that's less. The estimate's Memory line shows
+  what's asked for and the whole.
 - Each job of a chain runs to the last checkpoint that it has time for, or to the end of the run.
 - The charge is for all the time that the jobs ask for. It's compared exactly, and printed rounded up
   to two places. A tie goes to the queue with fewer jobs, and then to the one that's listed first.

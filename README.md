@@ -77,16 +77,16 @@ These are proved of every plan, from the numbers in the descriptions:
 - No core is given to two threads. Every thread gets a core that its machine has, in its process's
   memory groups, which are the fewest that hold that process.
 - Processes only share a memory group if it has the cores and the memory for them all.
-- The processes on a machine need no more memory than is asked for, and that's no more than the
-  machine has.
+- The processes on a machine need no more memory than it has, and it's asked for no more than it has.
+  What's asked for is the fullest machine's need, rounded up to whole MiB. It only falls short if
+  that would be more than the machine has, and then by under 1 MiB.
 - The jobs cover every step once, in order, and each but the last ends at a checkpoint.
 - Each job asks for the fewest whole minutes that cover its steps and overhead, and keeps to the
   queue's limits on time and machines. The chain keeps to its limit on jobs.
 - If there's any way to run the computation in a queue, that queue is found to fit, with the fewest
   machines and the fewest jobs. "Any way" keeps to NOTES.md's rules: no machine is idle, a process
-  that spans memory groups has them to itself, and memory and time are in whole MiB and minutes. So
-  **an exact fit can be turned down** by rounding, such as two processes of 3.9 GiB in a group of
-  7.8. The proof leaves out runs of about 2^63 core-minutes or more.
+  that spans memory groups has them to itself, and time is in whole minutes. Memory isn't rounded, so
+  an exact fit counts. The proof leaves out runs of about 2^63 core-minutes or more.
 - The chosen plan costs no more than any such way to run in any of the cluster's queues, apart from
   a minute a job for rounding.
 - A plan's cost is the queue's price for every core of its machines, for the sum of its jobs' minutes.

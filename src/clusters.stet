@@ -1,6 +1,6 @@
 // What a cluster's staff say about it: its machines, their memory groups, and its queues.
 import json { Json }
-import ./values { Count, Gib, Hours, Line, Mib, Minutes, Name }
+import ./values { Count, Gib, Hours, Line, Minutes, Name, Thousandths }
 
 pub type Scheduler = slurm | pbs
 
@@ -54,18 +54,13 @@ pub fn Cluster.machine_of(self, queue: Queue) -> Machine {
 
 pub fn Machine.cores(self) -> Int { @memory_groups * @cores_per_group }
 
+pub fn Machine.gib(self) -> Thousandths { @gib_per_group * @memory_groups }
+
 // Schedulers count whole MiB and minutes, so what's on offer is rounded down.
-pub fn Machine.mib_per_group(self) -> Mib {
-  claim result * 1000 <= @gib_per_group.units * 1024 < (result + 1) * 1000
-
-  @gib_per_group.units * 1024 / 1000
-}
-
 pub fn Machine.mib(self) -> Int {
-  spec thousandths = @memory_groups * @gib_per_group.units
-  claim result * 1000 <= thousandths * 1024 < (result + @memory_groups) * 1000
+  claim result * 1000 <= @memory_groups * @gib_per_group.units * 1024 < (result + 1) * 1000
 
-  @memory_groups * @mib_per_group()
+  values.mib_rounded_down(@gib())
 }
 
 pub fn Queue.limit_minutes(self) -> Minutes {

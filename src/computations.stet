@@ -1,7 +1,7 @@
 // What a researcher says about a computation.
 import json { Json }
 import ./commands { Word }
-import ./values { Count, Gib, Hours, Line, Mib, Name, Seconds }
+import ./values { Count, Gib, Hours, Line, Name, Seconds }
 
 pub type Steps = Int where it >= 1
 pub type Overhead = Int where 0 <= it <= 1_000_000
@@ -30,13 +30,6 @@ pub data Computation {
     "with checkpoints, the command needs \{last_step} or \{step_count}, or no job would stop at one"
 
 pub Computation is Json
-
-// Schedulers count whole MiB, so what's needed is rounded up.
-pub fn Computation.mib_per_process(self) -> Mib {
-  claim (result - 1) * 1000 < @gib_per_process.units * 1024 <= result * 1000
-
-  (@gib_per_process.units * 1024).ceil_div(1000)
-}
 
 pub fn Computation.seconds(self) -> Seconds {
   claim result * 100 == @hours.units * 3600

@@ -8,15 +8,10 @@ fn refusal(from: Str, to: Str) -> Text {
 
 test "a computation is read with its needs" {
   computation = json.decode_strict<Computation>(ocean_json)
-  expect computation.mib_per_process() == 6144
+  expect computation.gib_per_process == 6
   expect computation.seconds() == 360_000
   expect computation.site("aurora").account == "geo-42"
   expect computation.site("boreas") == Site {}
-}
-
-test "the memory that's needed is rounded up" {
-  computation = json.decode_strict<Computation>(ocean_json)
-  expect Computation { ..computation, gib_per_process: 0.1 }.mib_per_process() == 103
 }
 
 test "a mistake in a computation is refused" {

@@ -3,6 +3,7 @@ import unicode
 import ./clusters { Cluster, Queue }
 import ./computations { Computation }
 import ./plans { Misfit, Plan }
+import ./values
 
 // One cluster, and the plan for it if any of its queues fits.
 pub data Outcome { cluster: Cluster, plan: Plan? }
@@ -72,8 +73,10 @@ fn reason(computation: Computation, queue: Queue, misfit: Misfit) -> Text {
   match misfit {
     :too_few_cores(has) =>
       "a process needs {computation.threads_per_process} cores, and a machine has {has}"
-    :too_little_memory(has) =>
-      "a process needs {computation.mib_per_process()} MiB, and a machine has {has}"
+    :too_little_memory(has) => {
+      needed = values.mib_rounded_up(computation.gib_per_process)
+      "a process needs {needed} MiB, and a machine has {has}"
+    }
     :too_few_machines(needed, allowed) => "needs {needed} machines, and the limit is {allowed}"
     :too_few_processes(least) => "too few processes for its minimum of {least} machines"
     :too_little_time(needed) => {

@@ -193,6 +193,16 @@ test "a process that exactly fills two memory groups spans just those" with scen
   })
 }
 
+test "a process can have all of a machine's memory, and no more" with scenarios {
+  with_tool(() => {
+    alone = flow_json.replace("32", "1")
+    expect run_on(alone.replace("3.9", "124.801"), rome_json).stdout
+      == "rome: no queue fits\n  day  no fit  a process needs 127797 MiB, and a machine has 127795\n"
+    expect run_on(alone.replace("3.9", "124.8"), rome_json).stdout
+      .contains("  Memory    127795 MiB of each machine's 127795\n")
+  })
+}
+
 test "a kit has its estimate and its core map" with scenarios {
   with_tool(() => {
     write_file("three", ocean_json.replace(`"processes": 50`, `"processes": 3`))

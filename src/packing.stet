@@ -3,17 +3,18 @@
 // A process stays inside one memory group. Only if it's too large for one does it span several,
 // which it then has to itself. Either way, the groups that a process runs in are called its pool.
 import ./clusters { Machine }
-import ./values { Count, Gib, Mib }
+import ./values { Count, Gib }
 
 // What one process needs.
 pub data Need { threads: Count, gib: Gib }
 
-pub fn Need.mib(self) -> Mib { (@gib.units * 1024).ceil_div(1000) }
-
 pub fn groups_per_pool(machine: Machine, need: Need) -> Size {
   claim result >= 1 and holds(machine, result, need, 1) and not holds(machine, result - 1, need, 1)
 
-  max(need.threads.ceil_div(machine.cores_per_group), need.mib().ceil_div(machine.mib_per_group()))
+  max(
+    need.threads.ceil_div(machine.cores_per_group),
+    need.gib.units.ceil_div(machine.gib_per_group.units),
+  )
 }
 
 pub fn pools(machine: Machine, need: Need) -> Size {
@@ -25,7 +26,7 @@ pub fn processes_per_pool(machine: Machine, need: Need) -> Size {
   claim not holds(machine, groups_per_pool(machine, need), need, result + 1)
 
   if groups_per_pool(machine, need) > 1 { return 1 }
-  min(machine.cores_per_group / need.threads, machine.mib_per_group() / need.mib())
+  min(machine.cores_per_group / need.threads, machine.gib_per_group.units / need.gib.units)
 }
 
 pub fn capacity(machine: Machine, need: Need) -> Size {

@@ -41,12 +41,23 @@ pub fn Placement.processes_on(self, machine: Size) -> Size {
   shares.size_of(@processes, @machines, machine)
 }
 
-// The memory to ask for on each machine, which is what the fullest one needs.
+// The memory to ask for on each machine, which is what the fullest one needs. If that's nearly all
+// that it has, rounding up could ask for too much, so the request may be short by under 1 MiB.
 pub fn Placement.mib_per_machine(self) -> Int {
   claim result <= @machine.mib()
-  claim every machine in 0..@machines { @processes_on(machine) * @need.mib() <= result }
+  claim every machine in 0..@machines { @is_enough_for(@processes_on(machine), result) }
 
-  @processes_on(0) * @need.mib()
+  // It's no more than rounding up takes.
+  claim (result - 1) * 1000 < @processes_on(0) * @need.gib.units * 1024
+
+  min(values.mib_rounded_up(@need.gib * @processes_on(0)), @machine.mib())
+}
+
+// Whether a request covers this many processes, or else is for the whole machine and is short by
+// less than 1 MiB.
+spec fn Placement.is_enough_for(self, processes: Int, mib: Int) -> Bool {
+  shortfall = processes * @need.gib.units * 1024 - mib * 1000  // This is in thousandths of a MiB.
+  shortfall <= 0 or (shortfall < 1000 and mib == @machine.mib())
 }
 
 fn Placement.seat_of(self, rank: Size) -> Seat {
@@ -131,12 +142,14 @@ spec fn group_of(machine: Machine, core: Int) -> Int {
   }
 }
 
-// Adding up the processes that are really put on a machine gives no more than is asked for.
+// What's asked for is enough for the processes that are really put on a machine, which has that
+// much.
 pub proof fn no_machine_runs_out_of_memory(placement: Placement, machine: Size) {
   require machine < placement.machines
-  claim placement.ranks_on(machine, placement.processes) * placement.need.mib()
-    <= placement.mib_per_machine()
-    <= placement.machine.mib()
+
+  spec asked = placement.mib_per_machine()
+  claim placement.is_enough_for(placement.ranks_on(machine, placement.processes), asked)
+  claim asked <= placement.machine.mib()
 
   ranks_are_consecutive(placement, machine, placement.processes)
 }

@@ -1,5 +1,5 @@
 import ./clusters { CoreNumbering }
-import ./values { Thousandths }
+import ./values { Gib, Thousandths }
 
 type Few = Int where 1 <= it <= 6
 type Several = Int where 1 <= it <= 40
@@ -17,6 +17,19 @@ test "processes are balanced over machines, and then over memory groups" {
   expect List.filled_by(5, rank => (placement.machine_of(rank), cores_of(placement, rank)))
     == [(0, [0, 1]), (0, [2, 3]), (0, [4, 5]), (1, [0, 1]), (1, [4, 5])]
   expect placement.mib_per_machine() == 384
+}
+
+test "the largest machine can be filled, and its MiB don't overflow" {
+  most = 1_000_000_000
+  machine = Machine {
+    count: 1,
+    memory_groups: 65_535,
+    cores_per_group: 1,
+    gib_per_group: Gib(most),
+  }
+
+  placement = Placement(machine, Need { threads: 1, gib: Gib(most) }, 65_535, 1)
+  expect placement.mib_per_machine() == 65_535 * most * 1024
 }
 
 test "interleaved cores stay in their memory group" {

@@ -86,7 +86,7 @@ fn place(computation: Computation, queue: Queue, machine: Machine) -> Placement 
 
   need = need_of(computation)
   if need.threads > machine.cores() { fail Misfit.too_few_cores(machine.cores()) }
-  if need.mib() > machine.mib() { fail Misfit.too_little_memory(machine.mib()) }
+  if need.gib > machine.gib() { fail Misfit.too_little_memory(machine.mib()) }
 
   processes = computation.processes
   needed = max(processes.ceil_div(packing.capacity(machine, need)), queue.min_machines)
@@ -178,17 +178,12 @@ pub proof fn the_machines_are_as_described(
     sharers = placement.processes_on(placement.machine_of(rank))
     cluster.machines.get(plan.queue.machine) is some(machine)
       and placement.core_of(rank, thread) < machine.memory_groups * machine.cores_per_group
+      and sharers * computation.gib_per_process.units
+        <= machine.memory_groups * machine.gib_per_group.units
       and sharers * computation.gib_per_process.units * 1024
-        <= placement.mib_per_machine() * 1000
+        < (placement.mib_per_machine() + 1) * 1000
+      and placement.mib_per_machine() * 1000
         <= machine.memory_groups * machine.gib_per_group.units * 1024
-  }
-
-  if cheapest(computation, cluster) is some(chosen) {
-    spec count = chosen.placement.processes_on(chosen.placement.machine_of(rank))
-    prove chosen.placement.need == need_of(computation)
-    prove count * chosen.placement.need.mib() <= chosen.placement.mib_per_machine()
-    prove count * computation.gib_per_process.units * 1024
-      <= count * chosen.placement.need.mib() * 1000
   }
 }
 
