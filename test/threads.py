@@ -17,9 +17,9 @@ PRESETS = [{}, {"OMP_NUM_THREADS": "9"}, {"OMP_PROC_BIND": "master"}, {"OMP_PLAC
            {"GOMP_CPU_AFFINITY": "0"}]
 
 
-def write_kit(name, numbering, processes, threads):
-    machine = {"count": 1, "memory_groups": 2, "cores_per_group": 2, "gib_per_group": 9,
-               "core_numbering": numbering}
+def write_kit(name, numbering, processes, threads, cores_per_group=2):
+    machine = {"count": 1, "memory_groups": 2, "cores_per_group": cores_per_group,
+               "gib_per_group": 9, "core_numbering": numbering}
     queue = {"name": "all", "machine": "this", "time_limit_hours": 1, "price_per_core_hour": 1}
     cluster = {"name": "here", "scheduler": "slurm", "charge_unit": "SU",
                "machines": {"this": machine}, "queues": [queue]}
@@ -32,10 +32,17 @@ def write_kit(name, numbering, processes, threads):
     return Path(name, "here")
 
 
+def start_process(kit, rank, kind, preset):
+    env = {"PATH": os.environ["PATH"], "SLURM_PROCID": str(rank), "KIND": kind, **preset}
+    command = ["sh", kit / "process.sh", "1", "1"]
+    return subprocess.run(command, env=env, capture_output=True, text=True)
+
+
 def run_process(kit, rank, kind, preset):
     """Returns the cores that each of a process's threads may run on."""
-    env = {"PATH": os.environ["PATH"], "SLURM_PROCID": str(rank), "KIND": kind, **preset}
-    return json.loads(subprocess.check_output(["sh", kit / "process.sh", "1", "1"], env=env))
+    result = start_process(kit, rank, kind, preset)
+    assert result.returncode == 0, result
+    return json.loads(result.stdout)
 
 
 def check_threads(kit, processes, threads, kind, preset):
@@ -51,6 +58,15 @@ def check_threads(kit, processes, threads, kind, preset):
         taken |= cores
 
 
+def check_half_missing():
+    """The machine is described with twice the cores that it has, and one process needs them all."""
+    real = os.cpu_count()
+    kit = write_kit("doubled", "blocks", 1, 2 * real, cores_per_group=real)
+    result = start_process(kit, 0, "own", {})
+    assert (result.returncode, result.stdout) == (1, ""), result
+    assert f"rank 0 can't have all of its cores, 0-{2 * real - 1}\n" in result.stderr, result
+
+
 def main():
     if not (shutil.which("taskset") and ctypes.util.find_library("gomp")
             and CORES <= os.sched_getaffinity(0)):
@@ -62,6 +78,7 @@ def main():
         kit = write_kit(f"{numbering}-{processes}x{threads}", numbering, processes, threads)
         for kind, preset in product(KINDS, PRESETS):
             check_threads(kit, processes, threads, kind, preset)
+    check_half_missing()
 
 
 main()
