@@ -15,6 +15,8 @@ KINDS = ["own", "own_with_openmp", "openmp"]
 # What a profile or a module might have set for other programs.
 PRESETS = [{}, {"OMP_NUM_THREADS": "9"}, {"OMP_PROC_BIND": "master"}, {"OMP_PLACES": "threads(1)"},
            {"GOMP_CPU_AFFINITY": "0"}]
+# These change what some tools say the number of cores is.
+COUNT_PRESETS = [{}, {"OMP_NUM_THREADS": "1"}, {"OMP_THREAD_LIMIT": "1"}]
 
 
 def write_kit(name, numbering, processes, threads, cores_per_group=2):
@@ -32,9 +34,9 @@ def write_kit(name, numbering, processes, threads, cores_per_group=2):
     return Path(name, "here")
 
 
-def start_process(kit, rank, kind, preset):
+def start_process(kit, rank, kind, preset, launcher=()):
     env = {"PATH": os.environ["PATH"], "SLURM_PROCID": str(rank), "KIND": kind, **preset}
-    command = ["sh", kit / "process.sh", "1", "1"]
+    command = [*launcher, "sh", kit / "process.sh", "1", "1"]
     return subprocess.run(command, env=env, capture_output=True, text=True)
 
 
@@ -67,6 +69,47 @@ def check_half_missing():
     assert f"rank 0 can't have all of its cores, 0-{2 * real - 1}\n" in result.stderr, result
 
 
+def obtainable_cores():
+    """Returns the cores that the system would give us, which may be more than we started on."""
+    before = os.sched_getaffinity(0)
+    os.sched_setaffinity(0, range(4 * os.cpu_count()))
+    cores = os.sched_getaffinity(0)
+    os.sched_setaffinity(0, before)
+    return cores
+
+
+def expand(core_list):
+    ends = [part.split("-") for part in core_list.split(",")]
+    return {core for pair in ends for core in range(int(pair[0]), int(pair[-1]) + 1)}
+
+
+def check_all_or_none(kit, threads):
+    """Wherever it's started, a process runs on all of its row's cores, or fails if any is missing."""
+    obtainable = obtainable_cores()
+    rows = [row.split("\t") for row in (kit / "core-map.tsv").read_text().splitlines()[1:]]
+    # A large machine has many rows, so we take one for each number of missing cores.
+    samples = {len(expand(cores) - obtainable): (rank, cores) for rank, _, _, cores in rows}
+    launchers = [[], ["taskset", "-c", "0"], ["taskset", "-c", "2-3"]]
+    for (rank, cores), launcher, preset in product(samples.values(), launchers, COUNT_PRESETS):
+        result = start_process(kit, rank, "own", preset, launcher)
+        case = (rank, cores, preset, result)
+        if expand(cores) <= obtainable:
+            assert (result.returncode, result.stderr) == (0, ""), case
+            assert json.loads(result.stdout) == [sorted(expand(cores))] * threads, case
+        else:
+            assert (result.returncode, result.stdout) == (1, ""), case
+            assert f"rank {rank} can't have all of its cores, {cores}\n" in result.stderr, case
+
+
+def check_missing_cores():
+    """Half of the described cores are missing, so a process lacks none, some or all of its own."""
+    real = os.cpu_count()
+    for numbering, threads in product(["blocks", "interleaved"], [1, 2, real - 1, real, real + 1]):
+        processes = 2 * (real // threads) or 1
+        kit = write_kit(f"missing-{numbering}-{threads}", numbering, processes, threads, real)
+        check_all_or_none(kit, threads)
+
+
 def main():
     if not (shutil.which("taskset") and ctypes.util.find_library("gomp")
             and CORES <= os.sched_getaffinity(0)):
@@ -78,6 +121,7 @@ def main():
         kit = write_kit(f"{numbering}-{processes}x{threads}", numbering, processes, threads)
         for kind, preset in product(KINDS, PRESETS):
             check_threads(kit, processes, threads, kind, preset)
+    check_missing_cores()
     check_half_missing()
 
 
