@@ -1,9 +1,6 @@
 # Notes
 
 ## Open questions
-- **Should a job check that its cores exist?** It trusts the description. If that counts cores that
-  are missing or reserved, `taskset` drops them, and threads share the rest. A machine that numbers
-  a core's hardware threads next to each other can't be described. The alternative is to fail the job.
 - **Should a `clusters` entry that matches no cluster be refused?** It's ignored, so that one
   description can serve any set of clusters. But `Aurora` for `aurora` then drops the setup lines and
   charges the default account, which only the estimate's Account line shows.
@@ -12,7 +9,8 @@
   and is given only `{step_count}` would run too far when a failed job is submitted again.
 
 ## Rules that must always hold
-1. No core is given to two threads, and every thread gets a core that exists.
+1. No core is given to two threads, and every thread gets a core that exists. A command never starts
+   on fewer cores than it has threads.
 2. No machine is asked for more memory than it has, and what's asked for is never a whole MiB short
    of what its processes need.
 3. The cheapest queue that fits is chosen, and a queue that fits is never turned down. None is
@@ -33,6 +31,10 @@
 - Processes are spread evenly over machines, and then over memory groups. The first get any extras.
 - A process spans several memory groups only if it's too large for one, and then has them to itself.
   Only cores are pinned, and the operating system is left to take memory from the nearest group.
+- A process that can't have every core in its row of the core map fails before the command starts,
+  and gives its rank and that row's cores on standard error. Being started on other cores is no
+  reason to fail. A machine that numbers a core's hardware threads next to each other can't be
+  described.
 - Processes are pinned, and threads aren't. OpenMP's own pinning is turned off, as it would put all
   other threads on one core. A pure OpenMP program can begin its command with
   `env OMP_PROC_BIND=close` to turn it on.

@@ -15,7 +15,7 @@ and gets a kit for each cluster where a queue fits:
 |-|-|
 | submit.sh | Submits the jobs, so that each waits for the one before it to succeed |
 | job-1.sh, job-2.sh, … | The job scripts |
-| process.sh | Pins one process to its cores with `taskset`, and runs the command |
+| process.sh | Pins one process to its cores with `taskset`, counts them with `nproc`, and runs the command |
 | core-map.tsv | Each process's rank, machine, memory groups and cores, all numbered from 0 |
 | estimate.txt | The estimate |
 
@@ -106,10 +106,11 @@ The proofs start once the descriptions have been read, and stop at the plan. The
   that they're told to, and run with the rank variables of Slurm, Open MPI, MPICH and PMIx, and with
   setup lines that set traps, shell options and variables. The scripts **haven't been tried on a real
   cluster**, and rely on `srun` or `mpiexec` to follow a host file.
-- That a running process keeps to its cores, with one for each thread. That's tried with the real
-  `taskset` and GNU OpenMP, where those are installed. The system decides which thread runs on which
-  of the process's cores. Nothing checks that a machine really has the cores that were described.
+- That a running process keeps to its cores, with one for each thread, and doesn't start if any is
+  missing. That's tried with the real `taskset` and GNU OpenMP, where those are installed. The system
+  decides which thread runs on which of the process's cores.
 - That kits are written whole or not at all, even after a kill or a power cut, and replace nothing.
 
-These are checked when a job runs: that it was given as many machines as its core map needs, and that
-each process has a rank that's in the map. If not, the job fails.
+These are checked when a job runs: that it was given as many machines as its core map needs, that
+each process has a rank that's in the map, and that it can have every core in that rank's row. If
+not, the job fails.

@@ -183,6 +183,9 @@ def check_failures(kit, job_count):
     assert run_job(job, machines, FAKE_EXIT="7")[0].returncode == 7
     result, processes = run_job(job, machines - 1)
     assert (result.returncode, processes) == (1, [])
+    result, processes = run_job(job, machines, FAKE_MISSING_CORE="2")
+    assert (result.returncode, processes) == (1, [])
+    assert "rank 0 can't have all of its cores" in result.stderr
 
     result, jobs = submit(kit, FAKE_REFUSES="102")
     assert (result.returncode, links(jobs)) == (1, [("job-1.sh", None)])
@@ -249,6 +252,10 @@ def check_variables(name):
     if example(name)["scheduler"] == "slurm":
         (job,) = submit(kit, **dict.fromkeys(words, "mine"))[1]
         assert changed(job) == [], changed(job)
+
+    # process.sh has to set this one aside while it counts its cores.
+    (job,) = submit(kit_with_setup(name, ["export OMP_THREAD_LIMIT=9"]))[1]
+    assert run_job(job, 1)[0].returncode == 0 and "OMP_THREAD_LIMIT=9" in recorded("environment")
 
 
 def main():
