@@ -203,6 +203,22 @@ test "a process can have all of a machine's memory, and no more" with scenarios 
   })
 }
 
+// The same computation, but too long for one job.
+fn chained(command: Str) -> Text {
+  flow_json
+    .replace(`["./p"]`, command)
+    .replace(`"hours": 10`, `"hours": 40, "steps": 100, "checkpoint_every": 10`)
+}
+
+test "a command that's told how far to run, but not from where, is refused" with scenarios {
+  with_tool(() => {
+    needs = `{last_step}, or {step_count} with {first_step} or {restart_step}`
+    expect run_on(chained(`["./p", "{step_count}"]`), rome_json)
+      == refused("computation: with checkpoints, the command needs either {needs}")
+    expect read_file("kits/rome/submit.sh") is none
+  })
+}
+
 test "a kit has its estimate and its core map" with scenarios {
   with_tool(() => {
     write_file("three", ocean_json.replace(`"processes": 50`, `"processes": 3`))
