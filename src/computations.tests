@@ -29,3 +29,41 @@ test "so is a placeholder with a format, a sum or a dollar sign" {
   near_miss = each(`{restart_step:06d}`, `{first_step-1}`, `${restart_step}`)
   expect refusal(`{restart_step}`, near_miss).starts_with(`"command[1]": the placeholders`)
 }
+
+// The words that a job would be given, once its placeholders are filled in.
+fn filled_in(command: [Word], first: Int, last: Int) -> List<Text> {
+  command.map(word => {
+    word
+      .replace(`{first_step}`, "{first}")
+      .replace(`{last_step}`, "{last}")
+      .replace(`{step_count}`, "{last - first + 1}")
+      .replace(`{restart_step}`, "{first - 1}")
+  })
+}
+
+// Whether any two jobs that get the same words have to stop at the same step.
+fn tells_jobs_where_to_stop(command: [Word]) -> Bool {
+  var stops = Map<List<Text>, Int>()
+  for first in 1..=4 {
+    for last in first..=4 {
+      if stops.get_or_insert(filled_in(command, first, last), last) != last { return false }
+    }
+  }
+
+  true
+}
+
+test "with checkpoints, a command is accepted just if each job can tell where to stop" {
+  words: List<Word> = [
+    each("first_step", `{first_step}`),
+    each("last_step", `--to={last_step}`),
+    each("step_count", `-n{step_count}`),
+    each("restart_step", `in-{restart_step}.nc`),
+  ]
+  command: List<Word> = if each(false, true) { words } else { [words.join(" ")] }
+  undivided = json.encode(Computation { ..samples.ocean(), command, checkpoint_every: none })
+  expect json.try_decode<Computation>(undivided) is not none
+
+  divided = undivided.replace(`"steps":`, `"checkpoint_every":250,"steps":`)
+  expect (json.try_decode<Computation>(divided) is not none) == tells_jobs_where_to_stop(command)
+}
