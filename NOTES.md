@@ -4,9 +4,6 @@
 - **Should a `clusters` entry that matches no cluster be refused?** It's ignored, so that one
   description can serve any set of clusters. But `Aurora` for `aurora` then drops the setup lines and
   charges the default account, which only the estimate's Account line shows.
-- **Must a command with checkpoints say where to start?** Only where to stop is required, as many
-  programs find their own latest checkpoint. One that doesn't would repeat steps, and one that does
-  and is given only `{step_count}` would run too far when a failed job is submitted again.
 
 ## Rules that must always hold
 1. No core is given to two threads, and every thread gets a core that exists. A command never starts

@@ -42,8 +42,9 @@ See [examples/ocean.json](examples/ocean.json). A field with a default can be le
 
 In the command, `{first_step}`, `{last_step}` and `{step_count}` stand for one job's part of the run.
 `{restart_step}` is the checkpoint to restore, which is 0 in the first job. With checkpoints, the
-command has to use `{last_step}` or `{step_count}`, so that the program knows where to stop. If it
-uses neither of the other two, the program has to find its own checkpoint.
+command needs either `{last_step}`, or `{step_count}` with `{first_step}` or `{restart_step}`, so that
+the program knows where to stop. With neither `{first_step}` nor `{restart_step}`, the program has to
+find its own checkpoint.
 
 ## Describing a cluster
 See [examples/aurora.json](examples/aurora.json). A cluster has a `name`, a `scheduler` (`slurm` or

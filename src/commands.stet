@@ -31,15 +31,18 @@ fn is_meant_for_us(inside_braces: Str) -> Bool {
   not (text.has('"') or text.has('\'')) and Placeholder.all.any(each => text.contains(each.name))
 }
 
-pub fn has_placeholder(command: [Word]) -> Bool {
-  command.any(word => Placeholder.all.any(placeholder => word.contains(placeholder.written())))
+fn Placeholder.is_in(self, command: [Word]) -> Bool {
+  command.any(word => word.contains(@written()))
 }
 
+pub fn has_placeholder(command: [Word]) -> Bool { Placeholder.all.any(each => each.is_in(command)) }
+
+// A count of steps only says where to stop if the command also says where to start.
 pub fn says_where_to_stop(command: [Word]) -> Bool {
-  command.any(word => {
-    word.contains(Placeholder.last_step.written())
-      or word.contains(Placeholder.step_count.written())
-  })
+  says_where_to_start =
+    Placeholder.first_step.is_in(command) or Placeholder.restart_step.is_in(command)
+  Placeholder.last_step.is_in(command)
+    or (Placeholder.step_count.is_in(command) and says_where_to_start)
 }
 
 // Returns the command as a line of shell, which expands nothing but the placeholders.

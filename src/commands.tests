@@ -14,7 +14,8 @@ test "a word without placeholders reads back as it was" (word: Word) {
 
 expect has_misspelled_placeholder(each(`{frist_step}`, `a{steps}b`, `{Last_Step}`, `{ last step }`))
 expect not has_misspelled_placeholder(each("", `{`, "step}", `{step`, `{print}`, `{"step": 1}`))
-expect says_where_to_stop(["run", each(`-n{step_count}`, `{last_step}`)])
+expect says_where_to_stop(["run", each(`{first_step}+{step_count}`, `{last_step}`)])
+expect not says_where_to_stop(["run", `-n{step_count}`])
 expect not says_where_to_stop(["run", `{first_step}`, `{restart_step}`, "last_step"])
 
 // Quotation marks would make it the program's own JSON.

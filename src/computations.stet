@@ -27,7 +27,7 @@ pub data Computation {
     "the command's placeholders need steps",
     (checkpoint_every else 1) <= (steps else 1), "checkpoint_every is above steps",
     checkpoint_every is none or commands.says_where_to_stop(command),
-    "with checkpoints, the command needs \{last_step} or \{step_count}, or no job would stop at one"
+    "with checkpoints, the command needs either \{last_step}, or \{step_count} with \{first_step} or \{restart_step}"
 
 pub Computation is Json
 
