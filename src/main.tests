@@ -219,6 +219,44 @@ test "a command that's told how far to run, but not from where, is refused" with
   })
 }
 
+fn with_clusters(computation: Str, entries: Str) -> Text {
+  computation.replace(`"hours"`, "\"clusters\": \{{entries}}, \"hours\"")
+}
+
+test "an entry that differs from a cluster's name only in case is refused" with scenarios {
+  with_tool(() => {
+    expect run_on(with_clusters(flow_json, `"Rome": {"account": "geo-42"}`), rome_json) == refused(
+      `computation: the clusters entry "Rome" differs only in case from the cluster rome`
+    )
+    expect read_file("kits/rome/submit.sh") is none
+  })
+}
+
+test "any other entry that matches no cluster is ignored, and named" with scenarios {
+  with_tool(() => {
+    command = `["./p", "--from={restart_step}", "--run={step_count}"]`
+    computation = chained(command).replace("32", "3").replace("3.9", "0.1")
+    cluster =
+      rome_json.replace(`"queues"`, `"setup": ["# SBATCH options are set by the queue"], "queues"`)
+    expect run_on(with_clusters(computation, `"roam": {"account": "geo-42"}`), cluster)
+      == CommandResult {
+        stdout: """
+          rome: queue day, for up to 1280.00 SU
+            Machines  1 of kind n, each with 3 processes of 1 thread
+            Cores     3 in use, of the 32 that are charged for
+            Memory    308 MiB of each machine's 127795
+            Time      40h00m in 2 jobs
+            Charge    1280.00 core-hours at 1 SU
+            Account   your default
+
+            day  1280.00 SU  1 machine, 2 jobs
+
+          """,
+        stderr: "jobkit: computation: the clusters entry \"roam\" matches no given cluster, so it's ignored\n",
+      }
+  })
+}
+
 test "a kit has its estimate and its core map" with scenarios {
   with_tool(() => {
     write_file("three", ocean_json.replace(`"processes": 50`, `"processes": 3`))
