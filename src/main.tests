@@ -1,4 +1,5 @@
 // These tests run the real main on a simulated machine.
+import json
 import server/scenarios {
   CommandResult, check_all_or_nothing, read_file, run_command, start_command, write_file,
 }
@@ -254,6 +255,47 @@ test "any other entry that matches no cluster is ignored, and named" with scenar
           """,
         stderr: "jobkit: computation: the clusters entry \"roam\" matches no given cluster, so it's ignored\n",
       }
+  })
+}
+
+// Plans on rome and boreas, with an entry that charges geo-42 for each of these names.
+fn run_with_entries(computation: Str, names: [Text], options: Str = "") -> CommandResult {
+  entries = names.map(name => json.encode(name) + `: {"account": "geo-42"}`)
+  write_file("computation", with_clusters(computation, entries.join(", ")))
+  write_file("rome", rome_json)
+  run_command("computation rome boreas{options}")
+}
+
+test "every clusters entry is used, refused or reported" with scenarios {
+  names = [
+    each("rome", "Rome", "ROME", "roam", "rome ", "rom"),
+    each("boreas", "boreaS", "rOme", "Aurora"),
+  ].map(name => Text(name))
+  computation = each(flow_json, flow_json.replace("3.9", "999"))  // Nothing fits the second.
+  given: List<Text> = ["rome", "boreas"]
+  unmatched = names.filter(name => not given.has(name))
+  with_tool(() => {
+    result = run_with_entries(computation, names, " --out kits")
+    if unmatched.first_where(name => given.has(name.lower_ascii())) is some(slip) {
+      expect (result.exit_code, result.stdout) == (2, "") and result.stderr.contains("\"{slip}\"")
+      expect read_file("kits/rome/submit.sh") is none
+      return
+    }
+
+    without = run_with_entries(computation, names.filter(name => given.has(name)))
+    expect (result.exit_code, result.stdout) == (without.exit_code, without.stdout)
+    expect result.stderr.lines().size == without.stderr.lines().size + unmatched.size
+    expect names.all(name => result.stderr.contains("\"{name}\"") == unmatched.has(name))
+    if result.exit_code == 0 {
+      expect result.stdout.count("geo-42") == names.size - unmatched.size
+    }
+  })
+}
+
+test "whatever an unmatched entry is called, it gets one line" (ending: Text) with scenarios {
+  with_tool(() => {
+    result = run_with_entries(flow_json, ["x{ending}"])
+    expect (result.exit_code, result.stderr.lines().size) == (0, 1)
   })
 }
 
