@@ -1,9 +1,7 @@
 # Notes
 
 ## Open questions
-- **Should a `clusters` entry that matches no cluster be refused?** It's ignored, so that one
-  description can serve any set of clusters. But `Aurora` for `aurora` then drops the setup lines and
-  charges the default account, which only the estimate's Account line shows.
+None.
 
 ## Rules that must always hold
 1. No core is given to two threads, and every thread gets a core that exists. A command never starts

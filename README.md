@@ -46,6 +46,9 @@ command needs either `{last_step}`, or `{step_count}` with `{first_step}` or `{r
 the program knows where to stop. With neither `{first_step}` nor `{restart_step}`, the program has to
 find its own checkpoint.
 
+A `clusters` entry is refused if its name differs only in case from a given cluster's. Any other that
+matches no given cluster is ignored, and named in a line on standard error.
+
 ## Describing a cluster
 See [examples/aurora.json](examples/aurora.json). A cluster has a `name`, a `scheduler` (`slurm` or
 `pbs`), a `charge_unit`, any `setup` lines of shell for its jobs, its kinds of `machines` by name, and

@@ -61,6 +61,26 @@ fn read_clusters(files: [cli.File]) -> List<Cluster> {
   all
 }
 
+// An entry may be meant for another run's clusters, but one that's wrong only in case is a slip.
+fn check_entries(file: cli.File, computation: Computation, given: [Cluster]) {
+  var ignored = List<Text>()
+  for name, _ in computation.clusters {
+    entry = "{file.text()}: the clusters entry \"{name}\""
+    cluster = given.first_where(each => each.name.equals_no_case_ascii(name)) else {
+      ignored.push(entry)
+      continue
+    }
+
+    if cluster.name != name {
+      fail Failure.bad_input("{entry} differs only in case from the cluster {cluster.name}")
+    }
+  }
+
+  for entry in ignored {
+    Log.line("jobkit: {system.unquoted_line(entry)} matches no given cluster, so it's ignored")
+  }
+}
+
 fn print(text: Str) {
   io.with_stdout(add => add(text)) catch e {
     fail Failure.write_failed("the output is incomplete: {e.text()}")
@@ -75,10 +95,10 @@ fn save_kits(folder: cli.File, computation: Computation, outcomes: [Outcome]) {
 
 fn run(options: Options) {
   computation = read_description<Computation>(options.computation)
-  outcomes = read_clusters(options.clusters).map(cluster => {
-    Outcome { cluster, plan: plans.cheapest(computation, cluster) }
-  })
+  given = read_clusters(options.clusters)
+  check_entries(options.computation, computation, given)
 
+  outcomes = given.map(cluster => Outcome { cluster, plan: plans.cheapest(computation, cluster) })
   print(estimates.report(computation, outcomes))
   if outcomes.all(outcome => outcome.plan is none) { fail Failure.nothing_fits }
   if options.out is some(folder) { save_kits(folder, computation, outcomes) }

@@ -20,6 +20,11 @@ fn refused(message: Str) -> CommandResult {
   CommandResult { exit_code: 2, stderr: "jobkit: {message}\n" }
 }
 
+// The example has an entry for aurora, so a run without that cluster prints this.
+fn aurora_is_ignored(file: Str) -> Text {
+  "jobkit: {file}: the clusters entry \"aurora\" matches no given cluster, so it's ignored\n"
+}
+
 test "the example's estimate" with scenarios {
   with_tool(() => {
     expect run_command("ocean aurora boreas") == CommandResult { stdout: ocean_estimate }
@@ -56,7 +61,7 @@ test "a cluster where nothing fits says why, and only fails the run if all are s
           wide    no fit  a process needs 49 cores, and a machine has 48
 
         """,
-      stderr: "jobkit: no queue on any cluster fits the computation\n",
+      stderr: aurora_is_ignored("wide") + "jobkit: no queue on any cluster fits the computation\n",
     }
   })
 }
@@ -327,7 +332,8 @@ test "files that are already there are left alone" with scenarios {
     expect run_command("ocean aurora --out kits").exit_code == 0
     before = read_file("kits/aurora/core-map.tsv")
     again = run_command("ocean boreas --out kits")
-    expect (again.exit_code, again.stderr) == (3, "jobkit: can't write kits: it already exists\n")
+    expect (again.exit_code, again.stderr)
+      == (3, aurora_is_ignored("ocean") + "jobkit: can't write kits: it already exists\n")
     expect read_file("kits/aurora/core-map.tsv") == before
     expect run_command("ocean aurora --out ocean").exit_code == 3
     expect read_file("ocean") == ocean_json
