@@ -304,6 +304,29 @@ test "whatever an unmatched entry is called, it gets one line" (ending: Text) wi
   })
 }
 
+test "a directive that's pasted among the setup lines is refused" with scenarios {
+  with_tool(() => {
+    why = "can't begin with #SBATCH or #PBS. Such options belong in a queue's directives"
+    expect run_on(
+      with_clusters(flow_json, `"rome": {"setup": ["  #SBATCH --qos=long"]}`),
+      rome_json,
+    ) == refused("computation: \"clusters.*.setup[0]\": {why}")
+    expect run_on(flow_json, rome_json.replace(`"queues"`, `"setup": ["#PBS -q long"], "queues"`))
+      == refused("cluster: \"setup[0]\": {why}")
+    expect read_file("kits/rome/submit.sh") is none
+  })
+}
+
+test "--tres-per-task is refused, since it can set a process's cores" with scenarios {
+  with_tool(() => {
+    cluster = rome_json.replace(`"machine":`, `"directives": ["--tres-per-task=cpu=8"], "machine":`)
+    why = "which would override the plan"
+    expect run_on(flow_json, cluster)
+      == refused("cluster: queue day's directives can't have --tres-per-task, {why}")
+    expect read_file("kits/rome/submit.sh") is none
+  })
+}
+
 test "a kit has its estimate and its core map" with scenarios {
   with_tool(() => {
     write_file("three", ocean_json.replace(`"processes": 50`, `"processes": 3`))
