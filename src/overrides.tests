@@ -21,6 +21,7 @@ test "so are those that undo a Slurm plan by another name" {
       "--ntasks-per-node=64",
       "--cpus-per-task=2",
       "-c2",
+      "--tres-per-t=cpu=2",
       "--exclusive=user",
       "--oversubscribe",
       "-s",
@@ -84,6 +85,7 @@ test "options that leave the plan alone are passed on" {
       "--exclude=node1",
       "--mail-type=END --mail-user=a@b",
       "--mem-bind=local",
+      "--tres-bind=gres/gpu:closest",
       "--hint=nomultithread",
       "--no-requeue",
       "--wait-all-nodes=1",

@@ -1,6 +1,8 @@
+import json
 import ./clusters { Queue }
+import ./overrides
 import ./plans
-import ./samples { aurora, boreas, ocean }
+import ./samples { aurora, aurora_json, boreas, ocean, ocean_json }
 import ./values { Line }
 
 fn job_script(computation: Computation, cluster: Cluster, number: Int) -> Text {
@@ -24,11 +26,67 @@ test "a queue's own directives are added, and a long time is in hours" {
   expect script.contains("\n#SBATCH --time=100:10:00\n")
 }
 
+// Returns the example's first job with one more setup line, or none if that line is refused.
+fn job_with_setup(line: Str, is_from_staff: Bool) -> Text? {
+  setup = `"setup": [`
+  added = "{setup}{json.encode(Text(line))}, "
+  computation = if is_from_staff { Text(ocean_json) } else { ocean_json.replace(setup, added) }
+  cluster = if is_from_staff { aurora_json.replace(setup, added) } else { Text(aurora_json) }
+  job_script(
+    try json.try_decode<Computation>(computation),
+    try json.try_decode<Cluster>(cluster),
+    1,
+  )
+}
+
+test "a setup line reaches the job, unless it's a directive that the scheduler wouldn't read" (
+  indent_is_tab: List<Bool>,
+  rest: Line,
+  is_from_staff: Bool,
+) {
+  (start, is_directive) = each(
+    ("#SBATCH", true),
+    ("#PBS", true),
+    ("# SBATCH", false),
+    ("##SBATCH", false),
+    ("#sbatch", false),
+    ("# was #PBS", false),
+    ("echo #SBATCH", false),
+  )
+
+  line = indent_is_tab.map(is_tab => if is_tab { "\t" } else { " " }).join("") + start + rest
+  match job_with_setup(line, is_from_staff) {
+    some(script) => expect not is_directive and script.contains("\n{line}\n")
+    none => expect is_directive
+  }
+}
+
 test "the shell's default account is only overruled if the computation names one" {
   plan = plans.cheapest(ocean(), aurora()) else panic("it fits")
   expect submit(ocean(), aurora(), plan).contains("SBATCH_ACCOUNT")
   no_account = Computation { ..ocean(), clusters: Map() }
   expect not submit(no_account, aurora(), plan).contains("SBATCH_ACCOUNT")
+}
+
+// sbatch takes these variables for their options, so keeping out just one of a pair is no use.
+test "what would override the plan is kept out both as a directive and as a variable" {
+  (option, variable) = each(
+    ("--partition", "SBATCH_PARTITION"),
+    ("--account", "SBATCH_ACCOUNT"),
+    ("--time", "SBATCH_TIMELIMIT"),
+    ("--mem", "SBATCH_MEM_PER_NODE"),
+    ("--mem-per-cpu", "SBATCH_MEM_PER_CPU"),
+    ("--mem-per-gpu", "SBATCH_MEM_PER_GPU"),
+    ("--cpus-per-gpu", "SBATCH_CPUS_PER_GPU"),
+    ("--tres-per-task", "SBATCH_TRES_PER_TASK"),
+    ("--core-spec", "SBATCH_CORE_SPEC"),
+    ("--thread-spec", "SBATCH_THREAD_SPEC"),
+    ("--overcommit", "SBATCH_OVERCOMMIT"),
+    ("--distribution", "SBATCH_DISTRIBUTION"),
+  )
+
+  expect overrides.first_in(:slurm, each("{option}=x", "--qos=long '{option}' x")) == option
+  expect cleared_for([]).has(variable)
 }
 
 test "a process ends by running the command on its cores" {
