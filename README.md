@@ -76,6 +76,9 @@ A cluster is refused if a directive would override the plan, by setting a job's 
 machines, processes, memory or time, or how it's started, restarted or chained.
 [src/overrides.stet](src/overrides.stet) lists those options. Any other is passed on as it is.
 
+In either kind of description, a `setup` line is refused if it begins with `#SBATCH` or `#PBS` after
+any blanks. The scheduler wouldn't read it there, so such options belong in a queue's `directives`.
+
 ## What's proved, and what's tested
 These are proved of every plan, from the numbers in the descriptions:
 - No core is given to two threads. Every thread gets a core that its machine has, in its process's
@@ -99,9 +102,10 @@ These are proved of every plan, from the numbers in the descriptions:
   chosen if there are any. Choosing always ends, and never crashes.
 
 The proofs start once the descriptions have been read, and stop at the plan. These are only tested:
-- Reading the descriptions, and refusing directives that would override the plan. The options that
-  are refused come from a list, so **one that isn't listed, such as a site's own, is passed on
-  unchecked**. `setup` lines aren't checked either.
+- Reading the descriptions, with the rules for commands, `clusters` entries and `setup` lines, and
+  refusing directives that would override the plan. The options that are refused come from a list, so
+  **one that isn't listed, such as a site's own, is passed on unchecked**. What a `setup` line does
+  isn't checked either.
 - How ties are broken, and which cluster is the cheapest.
 - Turning a plan into scripts, a core map and an estimate. Kits are written for generated
   descriptions, and each job's directives and steps, each row of the core map and the printed charge

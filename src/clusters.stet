@@ -1,6 +1,6 @@
 // What a cluster's staff say about it: its machines, their memory groups, and its queues.
 import json { Json }
-import ./values { Count, Gib, Hours, Line, Minutes, Name, Thousandths }
+import ./values { Count, Gib, Hours, Line, Minutes, Name, SetupLine, Thousandths }
 
 pub type Scheduler = slurm | pbs
 
@@ -36,7 +36,7 @@ pub data Cluster {
   name: Name,
   scheduler: Scheduler,
   charge_unit: Name,
-  setup: List<Line> = [],
+  setup: List<SetupLine> = [],
   machines: Map<Text, Machine>,
   queues: List<Queue>,
 }

@@ -36,6 +36,8 @@ test "a mistake in a cluster is refused, with its place" {
   expect refusal(`"max_jobs": 1`, `"min_machines": 3`)
     == `"queues[0]": min_machines is above max_machines`
   expect refusal(`0.04`, `-0.04`) == `"queues[3].price_per_core_hour": must be 0 to 1000000000`
+  expect refusal(`load openmpi`, `load openmpi\n#SBATCH --qos=long`)
+    == `"setup[0]": must be one line, with no control characters`
   expect refusal(`--qos=long`, `--qos=long\nreboot`)
     == `"queues[2].directives[0]": must be one line, with no control characters`
 }

@@ -1,13 +1,13 @@
 // What a researcher says about a computation.
 import json { Json }
 import ./commands { Word }
-import ./values { Count, Gib, Hours, Line, Name, Seconds }
+import ./values { Count, Gib, Hours, Name, Seconds, SetupLine }
 
 pub type Steps = Int where it >= 1
 pub type Overhead = Int where 0 <= it <= 1_000_000
 
 // What differs from one cluster to the next.
-pub data Site { account: Name? = none, setup: List<Line> = [] }
+pub data Site { account: Name? = none, setup: List<SetupLine> = [] }
 
 // Steps are numbered from 1, and work can be saved after each multiple of `checkpoint_every`.
 pub data Computation {

@@ -9,7 +9,7 @@ const slurm_options = """
   partition account
   nodes nodelist nodefile use-min-nodes spread-job exclusive oversubscribe overcommit distribution
   ntasks ntasks-per-node tasks-per-node ntasks-per-socket ntasks-per-core ntasks-per-gpu
-  cpus-per-task cpus-per-gpu mincpus core-spec thread-spec
+  cpus-per-task cpus-per-gpu tres-per-task mincpus core-spec thread-spec
   mem mem-per-cpu mem-per-gpu
   time time-min
   array requeue dependency kill-on-invalid-dep export export-file wrap test-only quiet wait

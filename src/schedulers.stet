@@ -101,7 +101,7 @@ pub fn overriding_variables(scheduler: Scheduler, queue: Queue, has_account: Boo
 
 const slurm_variables = """
   PARTITION TIMELIMIT MEM_PER_NODE MEM_PER_CPU MEM_PER_GPU EXCLUSIVE OVERCOMMIT DISTRIBUTION
-  CORE_SPEC THREAD_SPEC CPUS_PER_GPU SPREAD_JOB USE_MIN_NODES REQUEUE ARRAY_INX WAIT
+  CORE_SPEC THREAD_SPEC CPUS_PER_GPU TRES_PER_TASK SPREAD_JOB USE_MIN_NODES REQUEUE ARRAY_INX WAIT
   """
 
 // A command that submits the script $1 and prints its id. If $2 is an id, the job only starts once

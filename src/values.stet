@@ -20,6 +20,11 @@ pub type Line = Text
   where it.bytes.all(byte => byte >= ' ' or byte == '\t'),
     "must be one line, with no control characters"
 
+// Setup lines come after a job's first command, where a scheduler no longer reads directives.
+pub type SetupLine = Line
+  where not is_directive(it),
+    "can't begin with #SBATCH or #PBS. Such options belong in a queue's directives"
+
 // These take at most one machine's memory, which 1024 / 1000 would overflow, but 128 / 125 doesn't.
 pub fn mib_rounded_down(gib: Thousandths) -> Int { gib.units * 128 / 125 }
 pub fn mib_rounded_up(gib: Thousandths) -> Int { (gib.units * 128).ceil_div(125) }
@@ -28,6 +33,11 @@ fn is_name(text: Str) -> Bool {
   first = text.bytes.first() else return false
   (first.is_letter() or first.is_digit())
     and text.bytes.all(byte => byte.is_letter() or byte.is_digit() or byte is '.' | '_' | '-')
+}
+
+fn is_directive(line: Str) -> Bool {
+  text = line.trim_start()
+  text.starts_with("#SBATCH") or text.starts_with("#PBS")
 }
 
 expect mib_rounded_down(0.1) == 102 and mib_rounded_up(0.1) == 103
