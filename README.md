@@ -115,8 +115,9 @@ The proofs start once the descriptions have been read, and stop at the plan. The
   setup lines that set traps, shell options and variables. The scripts **haven't been tried on a real
   cluster**, and rely on `srun` or `mpiexec` to follow a host file.
 - That a running process keeps to its cores, with one for each thread, and doesn't start if any is
-  missing. That's tried with the real `taskset` and GNU OpenMP, where those are installed. The system
-  decides which thread runs on which of the process's cores.
+  missing. That's tried with the real `taskset` and GNU OpenMP, where those are installed, but not
+  with cores that a scheduler has reserved. The system decides which thread runs on which of the
+  process's cores.
 - That kits are written whole or not at all, even after a kill or a power cut, and replace nothing.
 
 These are checked when a job runs: that it was given as many machines as its core map needs, that

@@ -25,10 +25,6 @@ pub type SetupLine = Line
   where not is_directive(it),
     "can't begin with #SBATCH or #PBS. Such options belong in a queue's directives"
 
-// These take at most one machine's memory, which 1024 / 1000 would overflow, but 128 / 125 doesn't.
-pub fn mib_rounded_down(gib: Thousandths) -> Int { gib.units * 128 / 125 }
-pub fn mib_rounded_up(gib: Thousandths) -> Int { (gib.units * 128).ceil_div(125) }
-
 fn is_name(text: Str) -> Bool {
   first = text.bytes.first() else return false
   (first.is_letter() or first.is_digit())
@@ -40,8 +36,13 @@ fn is_directive(line: Str) -> Bool {
   text.starts_with("#SBATCH") or text.starts_with("#PBS")
 }
 
-expect mib_rounded_down(0.1) == 102 and mib_rounded_up(0.1) == 103
-expect mib_rounded_down(6) == 6144 and mib_rounded_up(6) == 6144
-
 expect is_name("a") and is_name("7-day_v1.2")
 expect not is_name(each("", "-x", ".", "..", "a/b", "a b", "a\nb", "é", "a;b"))
+
+// Schedulers count whole MiB. The ratio 1024 / 1000 is written as 128 / 125, so that the largest
+// machine's memory doesn't overflow.
+pub fn mib_rounded_down(gib: Thousandths) -> Int { gib.units * 128 / 125 }
+pub fn mib_rounded_up(gib: Thousandths) -> Int { (gib.units * 128).ceil_div(125) }
+
+expect mib_rounded_down(0.1) == 102 and mib_rounded_up(0.1) == 103
+expect mib_rounded_down(6) == 6144 and mib_rounded_up(6) == 6144
