@@ -15,21 +15,40 @@ None.
    allows.
 6. A kit is written whole or not at all, and never over files that are already there.
 7. What the scheduler is asked for is what was planned and estimated.
+8. A job that shares a machine runs only on cores that the scheduler gave it, with one for each
+   thread.
+9. Where it's allowed, marking a queue `shared`, and nothing else, never raises a run's charge or
+   stops it fitting.
+10. Only a shared queue gives a run part of a machine, and never one that asks for `whole_machines`.
 
 ## Other rules
 - Each cluster gets a kit for its own cheapest queue.
-- Jobs take whole machines, since a core map can only name cores on a machine that the job has to
-  itself.
+- `core_multiple` is refused outside a shared queue even if it's 1. A `null` there or in `max_cores`
+  counts as left out.
+- A run takes part of a machine if that has the cores for all its threads and the GiB for all its
+  processes, whatever its memory groups. But if the part is charged for every core, and one whole
+  machine holds the run, it takes that.
+- A part is charged for its threads, or its memory's share of the cores if that's more, rounded up to
+  a multiple of `core_multiple` but never past the machine's cores. It only asks for a core for each
+  thread.
+- `max_cores` limits the cores that are charged for, in a part or in whole machines. That reason comes
+  after those about machines, and before those about time.
+- Only a part's Cores line says `that is` for one core, or ends `because of memory`, which it does if
+  its threads alone would be charged for fewer.
+- Each job of a part finds its cores before its setup lines run. They're the described machine's cores
+  that it may run on, by memory group and then by number, and spare ones go unused. It fails there if
+  they're fewer than its threads, or are all of the machine's though it's charged for fewer.
 - One figure of hours serves all machines, and every step is taken to last equally long.
-- A job takes the fewest machines that hold its processes, or the queue's minimum if that's more. A
-  queue doesn't fit if its minimum would leave a machine with no process.
-- Processes are spread evenly over machines, and then over memory groups. The first get any extras.
-- A process spans several memory groups only if it's too large for one, and then has them to itself.
-  Only cores are pinned, and the operating system is left to take memory from the nearest group.
+- With no part, a job takes the fewest whole machines that hold its processes, or the queue's minimum
+  if that's more. A queue doesn't fit if its minimum would leave a machine with no process.
+- On whole machines, processes are spread evenly over machines, and then over memory groups. The first
+  get any extras. A process spans several groups only if it's too large for one, and then has them to
+  itself.
+- Only cores are pinned, and the operating system is left to take memory from the nearest group.
 - A process that can't have every core in its row of the core map fails before the command starts,
-  and gives its rank and that row's cores on standard error. Being started on other cores is no
-  reason to fail. A machine that numbers a core's hardware threads next to each other can't be
-  described.
+  and gives its rank and that row's cores, as the machine numbers them, on standard error. Being
+  started on other cores is no reason to fail. A machine that numbers a core's hardware threads next
+  to each other can't be described.
 - Processes are pinned, and threads aren't. OpenMP's own pinning is turned off, as it would put all
   other threads on one core. A pure OpenMP program can begin its command with
   `env OMP_PROC_BIND=close` to turn it on.
