@@ -30,7 +30,14 @@ pub data Queue {
   max_machines: Count? = none,
   max_jobs: Count = 10_000,  // By default, Slurm holds no more jobs than this.
   directives: List<Line> = [],
-} where min_machines <= (max_machines else min_machines), "min_machines is above max_machines"
+  shared: Bool = false,  // A run may take part of a machine, and leave the rest to other jobs.
+  core_multiple: Count? = none,  // This means 1, but a queue that isn't shared can't even say that.
+  max_cores: Count? = none,
+}
+  where min_machines <= (max_machines else min_machines), "min_machines is above max_machines",
+    shared or core_multiple is none, "only a shared queue can have core_multiple",
+    shared or max_cores is none, "only a shared queue can have max_cores",
+    not shared or min_machines == 1, "min_machines can't be above 1 in a shared queue"
 
 pub data Cluster {
   name: Name,

@@ -41,3 +41,21 @@ test "a mistake in a cluster is refused, with its place" {
   expect refusal(`--qos=long`, `--qos=long\nreboot`)
     == `"queues[2].directives[0]": must be one line, with no control characters`
 }
+
+test "only a shared queue counts cores, and it can't have a minimum of machines" {
+  field = `"max_jobs": 1`
+  queue = each("", `"shared": false, `)
+  expect refusal(field, queue + each(`"core_multiple": 1`, `"core_multiple": 8`))
+    == `"queues[0]": only a shared queue can have core_multiple`
+  expect refusal(field, queue + `"max_cores": 8`)
+    == `"queues[0]": only a shared queue can have max_cores`
+
+  sharing = `"shared": true, `
+  expect refusal(field, sharing + `"core_multiple": 8, "max_cores": 4, "min_machines": 1`)
+    == "accepted"
+  expect refusal(field, sharing + `"min_machines": 2`)
+    == `"queues[0]": min_machines can't be above 1 in a shared queue`
+  count = each("core_multiple", "max_cores")
+  expect refusal(field, sharing + "\"{count}\": 0")
+    == "\"queues[0].{count}\": must be 1 to 1000000000"
+}

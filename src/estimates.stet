@@ -79,6 +79,7 @@ fn reason(computation: Computation, queue: Queue, misfit: Misfit) -> Text {
     }
     :too_few_machines(needed, allowed) => "needs {needed} machines, and the limit is {allowed}"
     :too_few_processes(least) => "too few processes for its minimum of {least} machines"
+    :too_many_cores(needed, allowed) => "needs {needed} cores, and the limit is {allowed}"
     :too_little_time(needed) => {
       goal = if computation.checkpoint_every is none {
         "with no checkpoints"

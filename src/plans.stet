@@ -13,6 +13,7 @@ pub type Plan {
   pub readonly core_minutes: Int,
 }
   claim allows_machines(@queue, @placement.machine, @placement.machines)
+  claim allows_cores(@queue, @placement.machines * @placement.machine.cores())
   claim @chain.limit_minutes == @queue.limit_minutes() and @chain.jobs <= @queue.max_jobs
   // A job has its machines to itself, so it pays for their idle cores too.
   claim @core_minutes == @placement.machines * @placement.machine.cores() * @chain.minutes()
@@ -22,6 +23,7 @@ pub type Misfit =
   | too_little_memory(has_mib: Int)
   | too_few_machines(needed: Int, allowed: Int)
   | too_few_processes(min_machines: Int)
+  | too_many_cores(needed: Int, allowed: Int)
   | too_little_time(needed_minutes: Int)
   | too_many_jobs(needed: Int)
   | too_large_to_price
@@ -70,6 +72,8 @@ spec fn allows_machines(queue: Queue, machine: Machine, machines: Int) -> Bool {
   queue.min_machines <= machines <= machine.count and machines <= (queue.max_machines else machines)
 }
 
+spec fn allows_cores(queue: Queue, cores: Int) -> Bool { cores <= (queue.max_cores else cores) }
+
 // Whether the processes can run on this many machines, and leave none of them idle.
 spec fn can_use(computation: Computation, queue: Queue, machine: Machine, machines: Int) -> Bool {
   allows_machines(queue, machine, machines)
@@ -107,6 +111,7 @@ pub fn consider(computation: Computation, queue: Queue, machine: Machine) -> Ver
 
   claim every machines: Count {
     if can_use(computation, queue, machine, machines)
+        and allows_cores(queue, machines * machine.cores())
         and chains.divide(work_of(computation), queue.limit_minutes()) is some(chain)
         and chain.jobs <= queue.max_jobs
         and machines * machine.cores() * chain.minutes() <= Int.max_value() {
@@ -115,12 +120,16 @@ pub fn consider(computation: Computation, queue: Queue, machine: Machine) -> Ver
   }
 
   placement = place(computation, queue, machine) catch misfit { return :refused(misfit) }
+  cores = placement.machines * machine.cores()
+  if queue.max_cores is some(most) and cores > most {
+    return :refused(:too_many_cores(cores, most))
+  }
+
   work = work_of(computation)
   chain = chains.divide(work, queue.limit_minutes())
     else return :refused(:too_little_time(work.minutes_for(work.shortest_job())))
   if chain.jobs > queue.max_jobs { return :refused(:too_many_jobs(chain.jobs)) }
-  core_minutes = (placement.machines * machine.cores()).checked_mul(chain.minutes())
-    else return :refused(:too_large_to_price)
+  core_minutes = cores.checked_mul(chain.minutes()) else return :refused(:too_large_to_price)
   :fits(Plan { queue, placement, chain, core_minutes })
 }
 
@@ -214,6 +223,7 @@ pub spec fn is_way_to_run(
   stops: [Steps],
 ) -> Bool {
   allows_machines(queue, machine, layouts.size)
+    and allows_cores(queue, layouts.size * machine.cores())
     and every layout in layouts {
       packing.is_layout(machine, need_of(computation), layout) and packing.processes_in(layout) >= 1
     }

@@ -56,6 +56,16 @@ test "each misfit has its reason" {
   expect choice(Computation { ..small, threads_per_process: 65 }, aurora()) is none
 }
 
+test "a limit on cores comes after those on machines, and before those on time" {
+  machine = aurora().machine_of(aurora().queues[0])
+  debug = Queue { ..aurora().queues[0], shared: true, max_cores: 255 }
+  expect consider(ocean(), debug, machine) == :refused(:too_few_machines(4, 2))
+  wider = Queue { ..debug, max_machines: 4 }
+  expect consider(ocean(), wider, machine) == :refused(:too_many_cores(256, 255))
+  expect consider(ocean(), Queue { ..wider, max_cores: 256 }, machine)
+    == :refused(:too_little_time(160))
+}
+
 test "a charge too large to count is refused, and doesn't overflow" {
   most = 1_000_000_000
   machine = Machine { count: most, memory_groups: 1, cores_per_group: 65_535, gib_per_group: 6 }
