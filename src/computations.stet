@@ -20,6 +20,7 @@ pub data Computation {
   steps: Steps? = none,
   checkpoint_every: Steps? = none,
   overhead_minutes: Overhead = 0,  // Each job spends this on starting, restoring and saving.
+  whole_machines: Bool = false,    // Other jobs on the machine would upset a timing run.
   clusters: Map<Text, Site> = Map(),
 }
   where command.first() is some(program) and not program.is_empty(), "the command names no program",

@@ -1,12 +1,29 @@
 // The table of where each process runs. People read it, and so do the scripts.
+import ./allocations { Allocation }
+import ./parts { Part }
 import ./placements { Placement }
 
-pub const heading = "rank\tmachine\tmemory_groups\tcores\n"
+pub table heading(allocation: Allocation) -> Str {
+  :whole(_) => "rank\tmachine\tmemory_groups\tcores\n"
+  :part(_)  => "rank\tmachine\tmemory_groups\tjob_cores\n"
+}
 
-pub fn row(placement: Placement, rank: Size) -> Text {
+pub fn row(allocation: Allocation, rank: Size) -> Text {
+  match allocation {
+    :whole(placement) => whole_row(placement, rank)
+    :part(part) => part_row(part, rank)
+  }
+}
+
+fn whole_row(placement: Placement, rank: Size) -> Text {
   (first_group, last_group) = placement.groups_of(rank)
   cores = List.filled_by(placement.need.threads, thread => Int(placement.core_of(rank, thread)))
   "{rank}\t{placement.machine_of(rank)}\t{span(first_group, last_group)}\t{core_list(cores.sorted())}\n"
+}
+
+fn part_row(part: Part, rank: Size) -> Text {
+  places = span(part.place_of(rank, 0), part.place_of(rank, part.need.threads - 1))
+  "{rank}\t0\t-\t{places}\n"
 }
 
 // Writes numbers as taskset reads them, such as 0-3,8.

@@ -1,5 +1,6 @@
 // Explains a plan and its charge to the researcher.
 import unicode
+import ./allocations { Allocation }
 import ./clusters { Cluster, Queue }
 import ./computations { Computation }
 import ./plans { Misfit, Plan }
@@ -34,22 +35,12 @@ pub fn estimate(computation: Computation, outcome: Outcome) -> Text {
 }
 
 fn details(computation: Computation, cluster: Cluster, plan: Plan) -> List<List<Text>> {
-  placement = plan.placement
-  most = placement.processes_on(0)
-  fewest = placement.processes_on(placement.machines - 1)
-  range = if fewest == most { "" } else { "{fewest} or " }
-  processes = "{range}{most.with_noun("process", "processes")}"
-  threads = placement.need.threads.with_noun("thread", "threads")
-  busy_cores = placement.processes * placement.need.threads
-  paid_cores = placement.machines * placement.machine.cores()
+  allocation = plan.allocation
   price = plan.queue.price_per_core_hour.text().without_trailing_zeros()
   [
-    [
-      "Machines",
-      "{placement.machines} of kind {plan.queue.machine}, each with {processes} of {threads}",
-    ],
-    ["Cores", "{busy_cores} in use, of the {paid_cores} that are charged for"],
-    ["Memory", "{placement.mib_per_machine()} MiB of each machine's {placement.machine.mib()}"],
+    ["Machines", machines_line(allocation, plan.queue.machine)],
+    ["Cores", cores_line(allocation)],
+    ["Memory", "{allocation.mib_per_machine()} MiB of each machine's {allocation.machine().mib()}"],
     ["Time", "{duration(plan.chain.minutes())} in {plan.chain.jobs.with_noun("job", "jobs")}"],
     [
       "Charge",
@@ -59,10 +50,40 @@ fn details(computation: Computation, cluster: Cluster, plan: Plan) -> List<List<
   ]
 }
 
+fn machines_line(allocation: Allocation, kind: Str) -> Text {
+  threads = allocation.need().threads.with_noun("thread", "threads")
+  match allocation {
+    :whole(placement) => {
+      most = placement.processes_on(0)
+      fewest = placement.processes_on(placement.machines - 1)
+      range = if fewest == most { "" } else { "{fewest} or " }
+      processes = "{range}{most.with_noun("process", "processes")}"
+      "{placement.machines} of kind {kind}, each with {processes} of {threads}"
+    }
+    :part(part) => "part of 1 of kind {kind}, with {part.processes.with_noun("process", "processes")} of {threads}"
+  }
+}
+
+fn cores_line(allocation: Allocation) -> Text {
+  charged = allocation.charged_cores()
+  counts = "{allocation.processes() * allocation.need().threads} in use, of the {charged}"
+  match allocation {
+    :whole(_) => "{counts} that are charged for"
+    :part(part) => {
+      cause = if part.is_charged_for_memory() { ", because of memory" } else { "" }
+      "{counts} that {if charged == 1 { "is" } else { "are" }} charged for{cause}"
+    }
+  }
+}
+
 fn queue_row(computation: Computation, cluster: Cluster, queue: Queue) -> List<Text> {
   match plans.verdict(computation, cluster, queue) {
     :fits(plan) => {
-      machines = plan.placement.machines.with_noun("machine", "machines")
+      machines: Text = match plan.allocation {
+        :whole(placement) => placement.machines.with_noun("machine", "machines")
+        :part(_) => "part of 1 machine"
+      }
+
       [queue.name, charge(cluster, plan), "{machines}, {plan.chain.jobs.with_noun("job", "jobs")}"]
     }
     :refused(misfit) => [queue.name, "no fit", reason(computation, queue, misfit)]

@@ -28,8 +28,8 @@ fn add_kit(edit tree: TreeWriter, computation: Computation, outcome: Outcome) {
   tree.add_folder(kit)
   tree.add_file("{kit}/estimate.txt", fill: add => add(estimates.estimate(computation, outcome)))
   tree.add_file("{kit}/core-map.tsv", fill: add => {
-    add(core_maps.heading)
-    for rank in 0..plan.placement.processes { add(core_maps.row(plan.placement, rank)) }
+    add(core_maps.heading(plan.allocation))
+    for rank in 0..plan.allocation.processes() { add(core_maps.row(plan.allocation, rank)) }
   })
 
   add_script(edit tree, "{kit}/submit.sh", scripts.submit(computation, outcome.cluster, plan))

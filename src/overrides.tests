@@ -1,3 +1,5 @@
+import ./clusters { Cluster, Queue }
+import ./computations { Computation }
 import ./plans
 import ./samples { boreas, ocean }
 import ./schedulers
@@ -115,7 +117,9 @@ test "options that leave the plan alone are passed on" {
 // This fails if a job comes to ask for something new that a queue could still override.
 test "all that a job asks for is protected, but for its name and its log" {
   scheduler = each(Scheduler.all)
-  plan = plans.cheapest(ocean(), boreas()) else panic("it fits")
+  queue = Queue { ..boreas().queues[1], shared: each(false, true) }
+  computation = Computation { ..ocean(), processes: 2 }
+  plan = plans.cheapest(computation, Cluster { ..boreas(), queues: [queue] }) else panic("it fits")
   lines = schedulers.directives(scheduler, plan, plan.chain.job(1), "job", "account")
   open = lines.lines().filter(line => first_in(scheduler, line) is none).join(", ")
   expect open == match scheduler {

@@ -1,22 +1,23 @@
 // Tries a computation in each queue, and chooses the cheapest that fits.
+import ./allocations { Allocation }
 import ./chains { Chain, Work }
 import ./clusters { Cluster, Machine, Queue }
 import ./computations { Computation, Steps }
 import ./packing { Need, Pool }
+import ./parts { Part }
 import ./placements { Placement }
 import ./values { Count }
 
 pub type Plan {
   pub readonly queue: Queue,
-  pub readonly placement: Placement,
+  pub readonly allocation: Allocation,
   pub readonly chain: Chain,
   pub readonly core_minutes: Int,
 }
-  claim allows_machines(@queue, @placement.machine, @placement.machines)
-  claim allows_cores(@queue, @placement.machines * @placement.machine.cores())
+  claim allows_machines(@queue, @allocation.machine(), @allocation.machines())
+  claim allows_cores(@queue, @allocation.charged_cores())
   claim @chain.limit_minutes == @queue.limit_minutes() and @chain.jobs <= @queue.max_jobs
-  // A job has its machines to itself, so it pays for their idle cores too.
-  claim @core_minutes == @placement.machines * @placement.machine.cores() * @chain.minutes()
+  claim @core_minutes == @allocation.charged_cores() * @chain.minutes()
 
 pub type Misfit =
   | too_few_cores(has: Int)
@@ -37,9 +38,13 @@ pub const cost_per_unit = 60_000_000
 pub fn Plan.cost(self) -> i128 {
   claim result >= 0
 
-  // Every core of every machine is paid for, at the queue's price, for each job's minutes.
-  spec cores =
-    @placement.machines * @placement.machine.memory_groups * @placement.machine.cores_per_group
+  // Every core of every whole machine is paid for, at the queue's price, for each job's minutes.
+  spec cores = match @allocation {
+    :whole(placement) =>
+      placement.machines * placement.machine.memory_groups * placement.machine.cores_per_group
+    :part(part) => part.charged_cores()
+  }
+
   claim result == cores * @chain.minutes_of_first(@chain.jobs) * @queue.price_per_core_hour.units
 
   i128(@core_minutes) * @queue.price_per_core_hour.units
@@ -100,12 +105,29 @@ fn place(computation: Computation, queue: Queue, machine: Machine) -> Placement 
   Placement(machine, need, processes, needed)
 }
 
+// Returns the part of a machine that the run takes, if it does.
+fn share(computation: Computation, queue: Queue, machine: Machine) -> Part? {
+  if not queue.shared or computation.whole_machines { return none }
+  need = need_of(computation)
+  part = try parts.take_part(machine, need, computation.processes, queue.core_multiple else 1)
+
+  // For the same charge, a whole machine is better, as it keeps each process near its memory.
+  fits_whole = computation.processes <= packing.capacity(machine, need)
+  if fits_whole and part.charged_cores() == machine.cores() { return none }
+  part
+}
+
+fn allocate(computation: Computation, queue: Queue, machine: Machine) -> Allocation {
+  if share(computation, queue, machine) is some(part) { return :part(part) }
+  :whole(place(computation, queue, machine))
+}
+
 pub fn consider(computation: Computation, queue: Queue, machine: Machine) -> Verdict {
   claim if result is :fits(plan) {
     plan.queue == queue
-      and plan.placement.machine == machine
-      and plan.placement.processes == computation.processes
-      and plan.placement.need == need_of(computation)
+      and plan.allocation.machine() == machine
+      and plan.allocation.processes() == computation.processes
+      and plan.allocation.need() == need_of(computation)
       and plan.chain.work == work_of(computation)
   }
 
@@ -115,12 +137,12 @@ pub fn consider(computation: Computation, queue: Queue, machine: Machine) -> Ver
         and chains.divide(work_of(computation), queue.limit_minutes()) is some(chain)
         and chain.jobs <= queue.max_jobs
         and machines * machine.cores() * chain.minutes() <= Int.max_value() {
-      result is :fits(plan) and plan.placement.machines <= machines
+      result is :fits(plan) and plan.allocation.machines() <= machines
     }
   }
 
-  placement = place(computation, queue, machine) catch misfit { return :refused(misfit) }
-  cores = placement.machines * machine.cores()
+  allocation = allocate(computation, queue, machine) catch misfit { return :refused(misfit) }
+  cores = allocation.charged_cores()
   if queue.max_cores is some(most) and cores > most {
     return :refused(:too_many_cores(cores, most))
   }
@@ -130,7 +152,7 @@ pub fn consider(computation: Computation, queue: Queue, machine: Machine) -> Ver
     else return :refused(:too_little_time(work.minutes_for(work.shortest_job())))
   if chain.jobs > queue.max_jobs { return :refused(:too_many_jobs(chain.jobs)) }
   core_minutes = cores.checked_mul(chain.minutes()) else return :refused(:too_large_to_price)
-  :fits(Plan { queue, placement, chain, core_minutes })
+  :fits(Plan { queue, allocation, chain, core_minutes })
 }
 
 pub fn verdict(computation: Computation, cluster: Cluster, queue: Queue) -> Verdict {
@@ -182,8 +204,7 @@ pub proof fn the_machines_are_as_described(
   thread: Size,
 ) {
   require rank < computation.processes, thread < computation.threads_per_process
-  claim if cheapest(computation, cluster) is some(plan) {
-    placement = plan.placement
+  claim if cheapest(computation, cluster) is some(plan) and plan.allocation is :whole(placement) {
     sharers = placement.processes_on(placement.machine_of(rank))
     cluster.machines.get(plan.queue.machine) is some(machine)
       and placement.core_of(rank, thread) < machine.memory_groups * machine.cores_per_group
@@ -254,7 +275,7 @@ pub proof fn no_queue_that_fits_is_turned_down(
   require layouts.size * machine.cores() * minutes <= Int.max_value()
 
   claim consider(computation, queue, machine) is :fits(plan)
-    and plan.placement.machines <= layouts.size
+    and plan.allocation.machines() <= layouts.size
     and plan.chain.jobs <= stops.size
 
   prove every layout in layouts {
@@ -295,13 +316,8 @@ pub proof fn no_way_to_run_is_cheaper(
   no_queue_that_fits_is_turned_down(computation, queue, machine, layouts, stops)
   if verdict(computation, cluster, queue) is :fits(plan) {
     prove 0 <= plan.chain.minutes() <= minutes
-    prove plan.placement.machines * machine.cores() <= cores
-    products_keep_their_order(
-      plan.placement.machines * machine.cores(),
-      plan.chain.minutes(),
-      cores,
-      minutes,
-    )
+    prove plan.allocation.charged_cores() <= cores
+    products_keep_their_order(plan.allocation.charged_cores(), plan.chain.minutes(), cores, minutes)
     products_keep_their_order(plan.core_minutes, price, cores * minutes, price)
   }
 }

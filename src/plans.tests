@@ -6,7 +6,7 @@ import ./values { Gib, Hours, Thousandths }
 // Returns the chosen queue, and how many machines and jobs it takes.
 fn choice(computation: Computation, cluster: Cluster) -> (Text, Int, Int)? {
   plan = try cheapest(computation, cluster)
-  (Text(plan.queue.name), Int(plan.placement.machines), Int(plan.chain.jobs))
+  (Text(plan.queue.name), Int(plan.allocation.machines()), Int(plan.chain.jobs))
 }
 
 fn misfit(computation: Computation, cluster: Cluster, queue_name: Str) -> Misfit? {
@@ -66,6 +66,32 @@ test "a limit on cores comes after those on machines, and before those on time" 
     == :refused(:too_little_time(160))
 }
 
+test "a run takes a part, unless it's timed, or a whole machine holds it for the same charge" {
+  machine = aurora().machine_of(aurora().queues[1])
+  queue = Queue { ..aurora().queues[1], shared: true }
+  (processes, whole_machines, is_part) =
+    each((Count(63), false, true), (63, true, false), (64, false, false), (65, false, false))
+  computation = Computation {
+    ..ocean(),
+    processes,
+    threads_per_process: 1,
+    gib_per_process: 1,
+    whole_machines,
+  }
+
+  expect consider(computation, queue, machine) is :fits(plan)
+    and (plan.allocation is :part(_)) == is_part
+}
+
+test "a part that's charged for every core is taken if the run would need two whole machines" {
+  machine = aurora().machine_of(aurora().queues[1])
+  queue = Queue { ..aurora().queues[1], shared: true, core_multiple: 64 }
+  computation = Computation { ..ocean(), processes: 3, threads_per_process: 20 }
+  expect consider(computation, queue, machine) is :fits(plan)
+    and plan.allocation is :part(part)
+    and part.charged_cores() == 64
+}
+
 test "a charge too large to count is refused, and doesn't overflow" {
   most = 1_000_000_000
   machine = Machine { count: most, memory_groups: 1, cores_per_group: 65_535, gib_per_group: 6 }
@@ -86,6 +112,7 @@ test "no size of computation, machine or queue overflows" (
   time_limit_hours: Hours,
   price_per_core_hour: Price,
   max_jobs: Count,
+  core_multiple: Count?,
 ) {
   computation = Computation {
     ..ocean(),
@@ -98,7 +125,17 @@ test "no size of computation, machine or queue overflows" (
     overhead_minutes,
   }
 
-  queue = Queue { name: "q", machine: "m", time_limit_hours, price_per_core_hour, max_jobs }
+  shared = core_multiple is not none
+  queue = Queue {
+    name: "q",
+    machine: "m",
+    time_limit_hours,
+    price_per_core_hour,
+    max_jobs,
+    shared,
+    core_multiple,
+  }
+
   :fits(plan) = consider(computation, queue, machine) else return
   expect plan.cost() >= 0
 }
@@ -115,13 +152,40 @@ data Offer {
   least: Few,
   hours: Several,
   price: Few,
+  sharing: Sharing?,
+}
+
+data Sharing { multiple: Few, most_cores: Several? }
+
+fn Offer.min_machines(self) -> Count {
+  if @sharing is none { @least } else { 1 }
 }
 
 // A computation whose steps take an hour each, and whose jobs take an hour more.
-data Request { processes: Several, threads: Few, memory: Few, steps: Several, interval: Few }
+data Request {
+  processes: Several,
+  threads: Few,
+  memory: Few,
+  steps: Several,
+  interval: Few,
+  is_timed: Bool,
+}
 
-// Fills machines and jobs one at a time, and returns the charge if everything fitted.
-fn plain_charge(request: Request, offer: Offer) -> Int? {
+// Adds cores to a part until they pay for it, and returns them if it fitted.
+fn plain_part(request: Request, offer: Offer) -> Int? {
+  sharing = try offer.sharing
+  (all_cores, all_memory) = (offer.groups * offer.cores, offer.groups * offer.memory)
+  (threads, memory) = (request.processes * request.threads, request.processes * request.memory)
+  if request.is_timed or threads > all_cores or memory > all_memory { return none }
+
+  var cores = threads
+  while cores * all_memory < all_cores * memory { cores += 1 }
+  while cores % sharing.multiple != 0 and cores < all_cores { cores += 1 }
+  cores
+}
+
+// Fills machines one at a time, and returns their cores if everything fitted.
+fn plain_machines(request: Request, offer: Offer) -> Int? {
   var per_machine = 0, cores = 0, memory = 0
   for _ in 0..offer.groups {
     cores += offer.cores
@@ -137,9 +201,16 @@ fn plain_charge(request: Request, offer: Offer) -> Int? {
     memory = 0
   }
 
-  var machines = Int(offer.least)
+  var machines = Int(offer.min_machines())
   while machines * per_machine < request.processes and machines <= offer.machines { machines += 1 }
   if machines > offer.machines or machines > request.processes { return none }
+  machines * offer.groups * offer.cores
+}
+
+// Fills jobs one at a time, and returns the charge if everything fitted.
+fn plain_charge(request: Request, offer: Offer) -> Int? {
+  cores = try (plain_part(request, offer) else plain_machines(request, offer))
+  if offer.sharing?.most_cores is some(most) and cores > most { return none }
 
   var done = 0, hours = 0
   while done < request.steps {
@@ -150,7 +221,7 @@ fn plain_charge(request: Request, offer: Offer) -> Int? {
     done = end
   }
 
-  machines * offer.groups * offer.cores * hours * offer.price
+  cores * hours * offer.price
 }
 
 // The size of a portion makes no difference to what fits, though it's seldom a whole number of MiB.
@@ -174,7 +245,10 @@ test "the chosen queue and its charge match a plain model's" (
       machine: "m{index}",
       time_limit_hours: Hours(offer.hours),
       price_per_core_hour: Price(offer.price),
-      min_machines: offer.least,
+      min_machines: offer.min_machines(),
+      shared: offer.sharing is not none,
+      core_multiple: offer.sharing.map(sharing => Count(sharing.multiple)),
+      max_cores: offer.sharing?.most_cores.map(most => Count(most)),
     })
   }
 
@@ -187,6 +261,7 @@ test "the chosen queue and its charge match a plain model's" (
     steps: request.steps,
     checkpoint_every: min(request.interval, request.steps),
     overhead_minutes: 60,
+    whole_machines: request.is_timed,
   }
 
   expect cheapest(computation, Cluster { ..aurora(), machines, queues }).map(plan => plan.cost())

@@ -1,23 +1,23 @@
 // All that differs between Slurm and PBS.
+import ./allocations { Allocation }
 import ./chains { Job }
 import ./clusters { Queue, Scheduler }
 import ./overrides
-import ./placements { Placement }
 import ./plans { Plan }
 
 // Returns the lines that ask the scheduler for a job's machines, memory and time. A job is never
 // restarted automatically, as that would repeat steps.
 pub fn directives(scheduler: Scheduler, plan: Plan, job: Job, name: Str, account: Str?) -> Text {
-  placement = plan.placement
+  allocation = plan.allocation
   time = "{(job.minutes / 60).zero_pad(2)}:{(job.minutes % 60).zero_pad(2)}:00"
   var options: List<Text> = match scheduler {
     :slurm => [
       "--job-name={name}",
       "--partition={plan.queue.name}",
-      "--nodes={placement.machines}",
-      "--ntasks={placement.processes}",
-      "--exclusive",
-      "--mem={placement.mib_per_machine()}M",
+      "--nodes={allocation.machines()}",
+      "--ntasks={allocation.processes()}",
+      slurm_cores(allocation),
+      "--mem={allocation.mib_per_machine()}M",
       "--time={time}",
       "--no-requeue",
       "--output={name}.%j.log",
@@ -25,8 +25,8 @@ pub fn directives(scheduler: Scheduler, plan: Plan, job: Job, name: Str, account
     :pbs => [
       "-N {name}",
       "-q {plan.queue.name}",
-      "-l select={pbs_chunks(placement)}",
-      "-l place=scatter:excl",
+      "-l select={pbs_chunks(allocation)}",
+      "-l place={pbs_place(allocation)}",
       "-l walltime={time}",
       "-r n",
       "-j oe",
@@ -39,16 +39,33 @@ pub fn directives(scheduler: Scheduler, plan: Plan, job: Job, name: Str, account
   options.map(option => "{directive_prefix(scheduler)} {option}\n").join("")
 }
 
-// PBS is told how many processes each machine runs, in a chunk for each run of equal machines.
-fn pbs_chunks(placement: Placement) -> Text {
-  fuller = placement.processes % placement.machines
-  rest = pbs_chunk(placement, fuller, placement.machines - fuller)
-  if fuller == 0 { rest } else { "{pbs_chunk(placement, 0, fuller)}+{rest}" }
+fn slurm_cores(allocation: Allocation) -> Text {
+  match allocation {
+    :whole(_) => "--exclusive"
+    :part(part) => "--cpus-per-task={part.need.threads}"
+  }
 }
 
-fn pbs_chunk(placement: Placement, first_machine: Size, machines: Int) -> Text {
-  processes = "mpiprocs={placement.processes_on(first_machine)}:ompthreads={placement.need.threads}"
-  "{machines}:ncpus={placement.machine.cores()}:{processes}:mem={placement.mib_per_machine()}mb"
+table pbs_place(allocation: Allocation) -> Str {
+  :whole(_) => "scatter:excl"
+  :part(_)  => "pack:shared"
+}
+
+// PBS is told how many processes each machine runs, in a chunk for each run of equal machines.
+fn pbs_chunks(allocation: Allocation) -> Text {
+  fuller = allocation.processes() % allocation.machines()
+  rest = pbs_chunk(allocation, fuller, allocation.machines() - fuller)
+  if fuller == 0 { rest } else { "{pbs_chunk(allocation, 0, fuller)}+{rest}" }
+}
+
+fn pbs_chunk(allocation: Allocation, first_machine: Size, machines: Int) -> Text {
+  (cores, processes) = match allocation {
+    :whole(placement) => (placement.machine.cores(), Int(placement.processes_on(first_machine)))
+    :part(part) => (part.threads(), Int(part.processes))
+  }
+
+  layout = "mpiprocs={processes}:ompthreads={allocation.need().threads}"
+  "{machines}:ncpus={cores}:{layout}:mem={allocation.mib_per_machine()}mb"
 }
 
 table directive_prefix(scheduler: Scheduler) -> Str {

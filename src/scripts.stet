@@ -20,11 +20,11 @@ pub fn job(computation: Computation, cluster: Cluster, plan: Plan, number: Int) 
   name = "{computation.name}-{number}"
   setup = (cluster.setup + site.setup).map(line => "{line}\n").join("")
   launch = """
-    jobkit_machines={plan.placement.machines}
+    jobkit_machines={plan.allocation.machines()}
     list_machines() \{ {schedulers.list_machines(scheduler)}; }
 
     {find_hosts}
-    {schedulers.launcher(scheduler, plan.placement.processes)} \\
+    {schedulers.launcher(scheduler, plan.allocation.processes())} \\
       sh "$JOBKIT_DIR/process.sh" {part.first} {part.last}
     """
   """
