@@ -1,0 +1,255 @@
+// Runs the real main on clusters that have shared queues.
+import server/scenarios { CommandResult, read_file, run_command }
+import ./main
+
+fn flow(processes: Int, threads: Int, gib: Str, rest: Str = `"hours": 10`) -> Text {
+  """
+    \{"name": "flow", "command": ["./p"], "processes": {processes},
+    "threads_per_process": {threads}, "gib_per_process": {gib}, {rest}}
+    """
+}
+
+fn queue(name: Str, fields: Str, price: Str = "1", hours: Int = 24) -> Text {
+  """
+    \{"name": "{name}", "machine": "n", "time_limit_hours": {hours},
+    "price_per_core_hour": {price}{fields}}
+    """
+}
+
+fn shared_queue(name: Str, fields: Str = "", price: Str = "1", hours: Int = 24) -> Text {
+  queue(name, `, "shared": true` + fields, price, hours)
+}
+
+fn cluster(name: Str, queues: [Text], groups: Int = 8, gib: Str = "30") -> Text {
+  """
+    \{"name": "{name}", "scheduler": "slurm", "charge_unit": "SU", "machines": \{"n":
+    \{"count": 10, "memory_groups": {groups}, "cores_per_group": 16, "gib_per_group": {gib}}},
+    "queues": [{queues.join(", ")}]}
+    """
+}
+
+fn run_on(computation: Str, rome: Str, milan: Str? = none) -> CommandResult {
+  scenarios.write_file("flow", computation)
+  scenarios.write_file("rome", rome)
+  second = milan else return run_command("flow rome --out kits")
+  scenarios.write_file("milan", second)
+  run_command("flow rome milan --out kits")
+}
+
+fn with_tool(scene: fn()) { scenarios.run(main.main, autostart: false, scene) }
+
+test "one process is charged for one core, or for its queue's multiple" with scenarios {
+  rome = cluster("rome", [
+    queue("day", ""),
+    shared_queue("small", price: "1.5"),
+    shared_queue("eighths", `, "core_multiple": 16`),
+  ])
+  expected = CommandResult {
+    stdout: """
+      rome: queue small, for up to 15.00 SU
+        Machines  part of 1 of kind n, with 1 process of 1 thread
+        Cores     1 in use, of the 1 that is charged for
+        Memory    1024 MiB of each machine's 245760
+        Time      10h00m in 1 job
+        Charge    10.00 core-hours at 1.5 SU
+        Account   your default
+
+        day      1280.00 SU  1 machine, 1 job
+        small      15.00 SU  part of 1 machine, 1 job
+        eighths   160.00 SU  part of 1 machine, 1 job
+
+      """,
+  }
+
+  with_tool(() => { expect run_on(flow(1, 1, "1"), rome) == expected })
+}
+
+test "memory's share of the cores is taken from the GiB as they're written" with scenarios {
+  rome = cluster("rome", [shared_queue("small")], groups: 2, gib: "62.399")
+  milan = cluster("milan", [shared_queue("small")], groups: 2, gib: "62.4").replace("slurm", "pbs")
+  expected = CommandResult {
+    stdout: """
+      rome: queue small, for up to 50.00 SU
+        Machines  part of 1 of kind n, with 2 processes of 1 thread
+        Cores     2 in use, of the 5 that are charged for, because of memory
+        Memory    15975 MiB of each machine's 127793
+        Time      10h00m in 1 job
+        Charge    50.00 core-hours at 1 SU
+        Account   your default
+
+        small  50.00 SU  part of 1 machine, 1 job
+
+      milan: queue small, for up to 40.00 SU
+        Machines  part of 1 of kind n, with 2 processes of 1 thread
+        Cores     2 in use, of the 4 that are charged for, because of memory
+        Memory    15975 MiB of each machine's 127795
+        Time      10h00m in 1 job
+        Charge    40.00 core-hours at 1 SU
+        Account   your default
+
+        small  40.00 SU  part of 1 machine, 1 job
+
+      The cheapest cluster is milan.
+
+      """,
+  }
+
+  with_tool(() => { expect run_on(flow(2, 1, "7.8"), rome, milan) == expected })
+}
+
+test "memory groups don't limit a part" with scenarios {
+  rome = cluster("rome", [
+    queue("day", ""),
+    shared_queue("any"),
+    shared_queue("half", `, "max_cores": 64`),
+    shared_queue("coarse", `, "core_multiple": 48`),
+    shared_queue("exact", `, "max_cores": 120, "max_machines": 1`),
+  ])
+  expected = CommandResult {
+    stdout: """
+      rome: queue any, for up to 1200.00 SU
+        Machines  part of 1 of kind n, with 12 processes of 10 threads
+        Cores     120 in use, of the 120 that are charged for
+        Memory    24576 MiB of each machine's 245760
+        Time      10h00m in 1 job
+        Charge    1200.00 core-hours at 1 SU
+        Account   your default
+
+        day     2560.00 SU  2 machines, 1 job
+        any     1200.00 SU  part of 1 machine, 1 job
+        half        no fit  needs 120 cores, and the limit is 64
+        coarse  1280.00 SU  part of 1 machine, 1 job
+        exact   1200.00 SU  part of 1 machine, 1 job
+
+      """,
+  }
+
+  with_tool(() => { expect run_on(flow(12, 10, "2"), rome) == expected })
+}
+
+test "a run that fills a machine or more takes whole ones, within the limit on cores"
+    with scenarios {
+  rome = cluster("rome", [shared_queue("any")])
+  queues = [
+    shared_queue("any"),
+    shared_queue("single", `, "max_machines": 1, "max_cores": 16`),
+    shared_queue("capped", `, "max_cores": 127`),
+  ]
+  milan = cluster("milan", queues, groups: 2, gib: "64")
+  expected = CommandResult {
+    stdout: """
+      rome: queue any, for up to 1280.00 SU
+        Machines  1 of kind n, each with 128 processes of 1 thread
+        Cores     128 in use, of the 128 that are charged for
+        Memory    131072 MiB of each machine's 245760
+        Time      10h00m in 1 job
+        Charge    1280.00 core-hours at 1 SU
+        Account   your default
+
+        any  1280.00 SU  1 machine, 1 job
+
+      milan: queue any, for up to 1280.00 SU
+        Machines  4 of kind n, each with 32 processes of 1 thread
+        Cores     128 in use, of the 128 that are charged for
+        Memory    32768 MiB of each machine's 131072
+        Time      10h00m in 1 job
+        Charge    1280.00 core-hours at 1 SU
+        Account   your default
+
+        any     1280.00 SU  4 machines, 1 job
+        single      no fit  needs 4 machines, and the limit is 1
+        capped      no fit  needs 128 cores, and the limit is 127
+
+      The cheapest cluster is rome.
+
+      """,
+  }
+
+  with_tool(() => { expect run_on(flow(128, 1, "1"), rome, milan) == expected })
+}
+
+test "a timing run never takes a part" with scenarios {
+  timed = flow(2, 4, "1", `"hours": 10, "whole_machines": true`)
+  rome = cluster("rome", [
+    queue("day", "", price: "2"),
+    shared_queue("small", price: "1.5"),
+    shared_queue("half", `, "max_cores": 64`),
+  ])
+  expected = CommandResult {
+    stdout: """
+      rome: queue small, for up to 1920.00 SU
+        Machines  1 of kind n, each with 2 processes of 4 threads
+        Cores     8 in use, of the 128 that are charged for
+        Memory    2048 MiB of each machine's 245760
+        Time      10h00m in 1 job
+        Charge    1280.00 core-hours at 1.5 SU
+        Account   your default
+
+        day    2560.00 SU  1 machine, 1 job
+        small  1920.00 SU  1 machine, 1 job
+        half       no fit  needs 128 cores, and the limit is 64
+
+      """,
+  }
+
+  with_tool(() => { expect run_on(timed, rome) == expected })
+}
+
+test "a part's jobs are chained, and its cores are counted before its time" with scenarios {
+  length = `"hours": 50, "steps": 100, "checkpoint_every": 10, "overhead_minutes": 10`
+  long = flow(2, 5, "14", length).replace(`"./p"`, `"./p", "{last_step}"`)
+  rome = cluster("rome", [
+    shared_queue("eighths", `, "core_multiple": 16`),
+    shared_queue("fine", price: "1.1", hours: 72),
+    shared_queue("debug", `, "max_cores": 8`, hours: 1),
+    shared_queue("short", hours: 2),
+  ])
+  expected = CommandResult {
+    stdout: """
+      rome: queue eighths, for up to 808.00 SU
+        Machines  part of 1 of kind n, with 2 processes of 5 threads
+        Cores     10 in use, of the 16 that are charged for
+        Memory    28672 MiB of each machine's 245760
+        Time      50h30m in 3 jobs
+        Charge    808.00 core-hours at 1 SU
+        Account   your default
+
+        eighths  808.00 SU  part of 1 machine, 3 jobs
+        fine     827.75 SU  part of 1 machine, 1 job
+        debug       no fit  needs 15 cores, and the limit is 8
+        short       no fit  needs 5h10m to reach a checkpoint, and the limit is 2h00m
+
+      """,
+  }
+
+  with_tool(() => { expect run_on(long, rome) == expected })
+}
+
+test "a field that doesn't suit its queue is refused by name" with scenarios {
+  (bad, why) = each(
+    (queue("day", `, "max_cores": 64`), "only a shared queue can have max_cores"),
+    (shared_queue("day", `, "min_machines": 2`), "min_machines can't be above 1 in a shared queue"),
+  )
+  with_tool(() => {
+    expect run_on(flow(1, 1, "1"), cluster("rome", [shared_queue("small"), bad]))
+      == CommandResult { exit_code: 2, stderr: "jobkit: rome: \"queues[1]\": {why}\n" }
+  })
+}
+
+test "a part asks for a core for each thread, and maps the job's own cores" with scenarios {
+  rome = cluster("rome", [shared_queue("small", `, "core_multiple": 16`)])
+  milan = rome.replace("rome", "milan").replace("slurm", "pbs")
+  with_tool(() => {
+    expect run_on(flow(2, 4, "1"), rome, milan).exit_code == 0
+    expect read_file("kits/rome/job-1.sh") is some(slurm)
+      and slurm.contains(
+        "--nodes=1\n#SBATCH --ntasks=2\n#SBATCH --cpus-per-task=4\n#SBATCH --mem=2048M\n"
+      )
+    expect read_file("kits/milan/job-1.sh") is some(pbs)
+      and pbs.contains(
+        "select=1:ncpus=8:mpiprocs=2:ompthreads=4:mem=2048mb\n#PBS -l place=pack:shared\n"
+      )
+    expect read_file("kits/rome/core-map.tsv")
+      == "rank\tmachine\tmemory_groups\tjob_cores\n0\t0\t-\t0-3\n1\t0\t-\t4-7\n"
+  })
+}
