@@ -33,7 +33,7 @@ fn add_kit(edit tree: TreeWriter, computation: Computation, outcome: Outcome) {
   })
 
   add_script(edit tree, "{kit}/submit.sh", scripts.submit(computation, outcome.cluster, plan))
-  add_script(edit tree, "{kit}/process.sh", scripts.process(computation, outcome.cluster))
+  add_script(edit tree, "{kit}/process.sh", scripts.process(computation, outcome.cluster, plan))
   for number in 1..=plan.chain.jobs {
     script = scripts.job(computation, outcome.cluster, plan, number)
     add_script(edit tree, "{kit}/job-{number}.sh", script)

@@ -5,39 +5,67 @@
 import ./clusters { Cluster }
 import ./commands
 import ./computations { Computation }
+import ./parts { Part }
 import ./plans { Plan }
 import ./schedulers
 
 const find_hosts: Str = embed "shell/hosts.sh"
-const find_cores: Str = embed "shell/process.sh"
+const find_job_cores: Str = embed "shell/job_cores.sh"
+const find_row: Str = embed "shell/process.sh"
+const look_up_places: Str = embed "shell/places.sh"
+const prepare_pinning: Str = embed "shell/pinning.sh"
 const submit_jobs: Str = embed "shell/submit.sh"
 
 // A job runs in a login shell, because that's where `module` is defined.
 pub fn job(computation: Computation, cluster: Cluster, plan: Plan, number: Int) -> Text {
   scheduler = cluster.scheduler
   site = computation.site(cluster.name)
-  part = plan.chain.job(number)
+  steps = plan.chain.job(number)
   name = "{computation.name}-{number}"
   setup = (cluster.setup + site.setup).map(line => "{line}\n").join("")
+  (find_cores, pass_cores): (Text, Str) = match plan.allocation {
+    :whole(_) => ("", "")
+    :part(part) => (job_cores(part), ` "$jobkit_job_cores"`)
+  }
+
   launch = """
     jobkit_machines={plan.allocation.machines()}
     list_machines() \{ {schedulers.list_machines(scheduler)}; }
 
     {find_hosts}
     {schedulers.launcher(scheduler, plan.allocation.processes())} \\
-      sh "$JOBKIT_DIR/process.sh" {part.first} {part.last}
+      sh "$JOBKIT_DIR/process.sh" {steps.first} {steps.last}{pass_cores}
     """
   """
     #!/bin/bash -l
-    {schedulers.directives(scheduler, plan, part, name, site.account)}
-    # Job {number} of {plan.chain.jobs} runs steps {part.first} to {part.last}.
+    {schedulers.directives(scheduler, plan, steps, name, site.account)}
+    # Job {number} of {plan.chain.jobs} runs steps {steps.first} to {steps.last}.
     set -e
     : "$\{JOBKIT_DIR:?start this job with submit.sh}"
     cd {schedulers.work_folder(scheduler)}
-    {setup}
+    {find_cores}{setup}
     # This is a subshell, so that its trap doesn't replace one that was set above.
     (
     {indented(launch)})
+
+    """
+}
+
+// The job finds its cores, and not each process, since a launcher may start those anywhere.
+fn job_cores(part: Part) -> Text {
+  stride = match part.machine.core_numbering {
+    :blocks => 1
+    :interleaved => Int(part.machine.memory_groups)
+  }
+
+  """
+
+    jobkit_machine_cores={part.machine.cores()}
+    jobkit_stride={stride}
+    jobkit_job_threads={part.threads()}
+    jobkit_charged_cores={part.charged_cores()}
+
+    {find_job_cores}
 
     """
 }
@@ -48,15 +76,21 @@ fn indented(script: Str) -> Text {
 
 // The command is kept here, and not in each job, so that no launcher can take one of its words,
 // such as `:`, for its own.
-pub fn process(computation: Computation, cluster: Cluster) -> Text {
+pub fn process(computation: Computation, cluster: Cluster, plan: Plan) -> Text {
+  (operand, look_up): (Str, Text) = match plan.allocation {
+    :whole(_) => ("", "")
+    :part(_) => (" JOB_CORES", "{look_up_places}\n")
+  }
+
   """
     #!/bin/sh
-    # usage: process.sh FIRST_STEP LAST_STEP
+    # usage: process.sh FIRST_STEP LAST_STEP{operand}
     # A job starts this once for each process, which it pins to that rank's cores in the core map.
     set -eu
     jobkit_rank={schedulers.rank(cluster.scheduler)}
     jobkit_threads={computation.threads_per_process}
-    {find_cores}exec taskset -c "$jobkit_cores" {commands.shell_line(computation.command)}
+    {find_row}
+    {look_up}{prepare_pinning}exec taskset -c "$jobkit_cores" {commands.shell_line(computation.command)}
 
     """
 }

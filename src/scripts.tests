@@ -90,7 +90,8 @@ test "what would override the plan is kept out both as a directive and as a vari
 }
 
 test "a process ends by running the command on its cores" {
-  expect process(ocean(), aurora()).lines().last()
+  plan = plans.cheapest(ocean(), aurora()) else panic("it fits")
+  expect process(ocean(), aurora(), plan).lines().last()
     == `exec taskset -c "$jobkit_cores" ./ocean '--restore=state-'"$jobkit_restart_step".nc --stop-after "$jobkit_last_step"`
 }
 

@@ -2,13 +2,14 @@
 """Runs the kits' scripts against fake schedulers, and checks what each process is really given."""
 import json
 import os
+import random
 import re
 import shlex
 import shutil
 import subprocess
 import tempfile
 from collections import namedtuple
-from itertools import cycle
+from itertools import cycle, groupby
 from pathlib import Path
 
 PROJECT = Path(__file__).resolve().parent.parent
@@ -19,6 +20,7 @@ CLUSTERS = ["aurora", "boreas"]
 AWKWARD_WORDS = ["a b", "", "$HOME", "`id`", "it's", '"', "*", ":", "\\n", "é", "{print}"]
 # Open MPI's, MPICH's, and that of a launcher that only speaks PMIx.
 RANK_VARIABLES = ["OMPI_COMM_WORLD_RANK", "PMI_RANK", "PMIX_RANK"]
+SHELL_STATES = [":", "set -C", "set +e", "set -fu -o pipefail", "set -a", "IFS=1", "set -- a b"]
 ENV = {"PATH": f"{HERE}/bin:{os.environ['PATH']}", "FAKE_STATE": str(HERE),
        "FAKE_RANK_VARIABLE": "PMI_RANK"}
 
@@ -110,6 +112,13 @@ def expand(core_list):
     for part in core_list.split(","):
         first, _, last = part.partition("-")
         yield from range(int(first), int(last or first) + 1)
+
+
+def as_list(cores):
+    """Writes cores as taskset does, such as 0-3,8."""
+    runs = groupby(enumerate(sorted(cores)), lambda pair: pair[1] - pair[0])
+    spans = [[core for _, core in run] for _, run in runs]
+    return ",".join(f"{span[0]}-{span[-1]}" if span[1:] else str(span[0]) for span in spans)
 
 
 def check_job(job, computation, machine):
@@ -224,7 +233,7 @@ def check_setup(name):
     scratch = HERE / f"scratch-{name}"
     scratch.mkdir()
     _, expected = run_job(submit(kit_with_setup(name, []))[1][0], 1)
-    for line in [":", "set -C", "set +e", "set -fu -o pipefail", "set -a", "IFS=1", "set -- a b"]:
+    for line in SHELL_STATES:
         (job,) = submit(kit_with_setup(name, ["""trap 'echo ended "$?"' EXIT""", line]))[1]
         for machines, program_exit, code, started in [(1, 0, 0, 2), (1, 7, 7, 1), (2, 0, 1, 0)]:
             result, processes = run_job(job, machines, FAKE_EXIT=str(program_exit), TMPDIR=scratch)
@@ -258,6 +267,56 @@ def check_variables(name):
     assert run_job(job, 1)[0].returncode == 0 and "OMP_THREAD_LIMIT=9" in recorded("environment")
 
 
+def jobs_of_a_part(name, core_multiple=1, setup=(), hours=1):
+    """Returns the jobs for 3 processes of 2 threads, in a shared queue on a cluster's first machine."""
+    cluster = example(name)
+    cluster["queues"] = [{"name": "small", "machine": next(iter(cluster["machines"])), "shared": True,
+                          "time_limit_hours": 2, "price_per_core_hour": 1, "core_multiple": core_multiple}]
+    computation = {**example("ocean"), "processes": 3, "threads_per_process": 2, "gib_per_process": 1,
+                   "hours": hours, "clusters": {name: {"setup": list(setup)}}}
+    return submit(write_kits(computation, [cluster]) / name)[1]
+
+
+def pinned(job, job_cores):
+    result, processes = run_job(job, 1, FAKE_JOB_CORES=job_cores)
+    assert (result.returncode, result.stderr) == (0, ""), result
+    return [list(expand(each.cores)) for each in processes]
+
+
+def check_parts(name, machine):
+    """Whichever cores a job is given, its processes take the first of them in order, or it fails."""
+    groups = machine["memory_groups"]
+    size = groups * machine["cores_per_group"]
+    interleaved = machine.get("core_numbering") == "interleaved"
+    draws = random.Random(name)
+    # The jobs of one chain are given different cores, and some that the description leaves out.
+    for job, count in zip(cycle(jobs_of_a_part(name, hours=5)), [*range(1, 20), size - 1, size + 7]):
+        given = draws.sample(range(size + 8), count)
+        own = sorted((core for core in given if core < size),
+                     key=lambda core: (core % groups if interleaved else 0, core))
+        if 6 <= len(own) < size:
+            assert pinned(job, as_list(given)) == [own[0:2], own[2:4], own[4:6]], given
+        else:
+            result, processes = run_job(job, 1, FAKE_JOB_CORES=as_list(given))
+            assert (result.returncode, processes) == (1, []), given
+            why = f"which is 6, but was given {len(own)}\n" if len(own) < 6 else "would collide"
+            assert why in result.stderr, (given, result)
+
+    # A job that isn't confined fails before its setup lines, even if it pays for all but one core.
+    (job,) = jobs_of_a_part(name, core_multiple=size - 1, setup=["echo set up"])
+    for unconfined in [f"0-{size - 1}", f"0-{2 * size - 1}"]:
+        result, processes = run_job(job, 1, FAKE_JOB_CORES=unconfined)
+        assert (result.returncode, result.stdout, processes) == (1, "", []), result
+        assert f"all {size} of the machine's cores, though it's charged for {size - 1}." in result.stderr
+    assert len(pinned(job, f"1-{size}")) == 3
+    result, processes = run_job(job, 1, FAKE_JOB_CORES=f"{size}-{2 * size - 1}")
+    assert (result.returncode, processes) == (1, []) and "but was given 0\n" in result.stderr
+
+    expected = pinned(job, "10-15")
+    for line in SHELL_STATES:
+        assert pinned(jobs_of_a_part(name, setup=[line])[0], "10-15") == expected, line
+
+
 def main():
     install_fakes()
     KITS.mkdir()
@@ -273,6 +332,7 @@ def main():
         check_failures(kits / name, job_count)
         check_setup(name)
         check_variables(name)
+        check_parts(name, machine)
     check_every_mpi(kits / "boreas")
     check_presets(kits / "boreas", ["PBS_DPREFIX"])
     planned = ["ACCOUNT", "PARTITION", "TIMELIMIT", "MEM_PER_NODE", "MEM_PER_CPU", "EXCLUSIVE",
