@@ -28,12 +28,17 @@ fn cluster(name: Str, queues: [Text], groups: Int = 8, gib: Str = "30") -> Text 
     """
 }
 
-fn run_on(computation: Str, rome: Str, milan: Str? = none) -> CommandResult {
+fn run_on(
+  computation: Str,
+  rome: Str,
+  milan: Str? = none,
+  options: Str = " --out kits",
+) -> CommandResult {
   scenarios.write_file("flow", computation)
   scenarios.write_file("rome", rome)
-  second = milan else return run_command("flow rome --out kits")
+  second = milan else return run_command("flow rome{options}")
   scenarios.write_file("milan", second)
-  run_command("flow rome milan --out kits")
+  run_command("flow rome milan{options}")
 }
 
 fn with_tool(scene: fn()) { scenarios.run(main.main, autostart: false, scene) }
@@ -251,5 +256,82 @@ test "a part asks for a core for each thread, and maps the job's own cores" with
       )
     expect read_file("kits/rome/core-map.tsv")
       == "rank\tmachine\tmemory_groups\tjob_cores\n0\t0\t-\t0-3\n1\t0\t-\t4-7\n"
+  })
+}
+
+type Few = Int where 1 <= it <= 8
+type Several = Int where 1 <= it <= 40
+
+// Returns the text that comes between two others.
+fn between(text: Str, before: Str, after: Str) -> Text {
+  (text.cut_text(before).1 else panic("it's missing")).cut_text(after).0
+}
+
+fn hundredths_charged(result: CommandResult) -> Int {
+  between(result.stdout, "for up to ", " SU").replace(".", "").to_int() else panic("not a number")
+}
+
+test "marking a queue shared never raises a charge or stops a fit" (
+  processes: Several,
+  threads: Few,
+  gib: Several,
+  groups: Few,
+  most_machines: Few,
+) with scenarios {
+  limit = ", \"max_machines\": {most_machines}"
+  computation = flow(processes, threads, "{gib}")
+  with_tool(() => {
+    before = run_on(computation, cluster("rome", [queue("day", limit)], groups), options: "")
+    after = run_on(computation, cluster("rome", [shared_queue("day", limit)], groups), options: "")
+    if before.exit_code == 1 { return }
+    expect (before.exit_code, after.exit_code) == (0, 0)
+    expect hundredths_charged(after) <= hundredths_charged(before)
+  })
+}
+
+// The machine has 128 cores and 60 GiB. No drawn run is charged for all of it, so each takes a
+// part.
+test "a part's kit asks for what was estimated, and gives each thread a place" (
+  processes: Few,
+  threads: Few,
+  tenths: Several,
+  multiple: Several,
+) with scenarios {
+  rome = cluster("rome", [shared_queue("small", ", \"core_multiple\": {multiple}")], gib: "7.5")
+  milan = rome.replace("rome", "milan").replace("slurm", "pbs")
+  mib = (processes * tenths * 1024).ceil_div(10)
+  var charged = Int(multiple)
+  while charged < processes * threads or charged * 600 < 128 * processes * tenths {
+    charged += multiple
+  }
+
+  with_tool(() => {
+    result = run_on(flow(processes, threads, "{tenths / 10}.{tenths % 10}"), rome, milan)
+    expect hundredths_charged(result) == charged * 1000
+    expect between(result.stdout, "Memory    ", " MiB") == "{mib}"
+
+    slurm = read_file("kits/rome/job-1.sh") else panic("a file is missing")
+    expect between(slurm, "--partition=small\n", "#SBATCH --time").lines() == [
+      "#SBATCH --nodes=1",
+      "#SBATCH --ntasks={processes}",
+      "#SBATCH --cpus-per-task={threads}",
+      "#SBATCH --mem={mib}M",
+    ]
+    pbs = read_file("kits/milan/job-1.sh") else panic("a file is missing")
+    expect between(pbs, "-q small\n", "#PBS -l walltime").lines() == [
+      "#PBS -l select=1:ncpus={processes * threads}:mpiprocs={processes}:ompthreads={threads}:mem={mib}mb",
+      "#PBS -l place=pack:shared",
+    ]
+    counts = "jobkit_job_threads={processes * threads}\njobkit_charged_cores={charged}\n"
+    expect slurm.contains(counts) and pbs.contains(counts)
+
+    var map = "rank\tmachine\tmemory_groups\tjob_cores\n", next = 0
+    for rank in 0..processes {
+      map.add("{rank}\t0\t-\t{next}{if threads > 1 { "-{next + threads - 1}" } else { "" }}\n")
+      next += threads
+    }
+
+    expect read_file("kits/rome/core-map.tsv") == map
+      and read_file("kits/milan/core-map.tsv") == map
   })
 }
