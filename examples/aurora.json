@@ -25,6 +25,15 @@
       "max_machines": 16,
       "directives": ["--qos=long"]
     },
-    { "name": "bigmem", "machine": "large-memory", "time_limit_hours": 48, "price_per_core_hour": 0.04 }
+    { "name": "bigmem", "machine": "large-memory", "time_limit_hours": 48, "price_per_core_hour": 0.04 },
+    {
+      "name": "small",
+      "machine": "standard",
+      "time_limit_hours": 24,
+      "price_per_core_hour": 0.012,
+      "shared": true,
+      "core_multiple": 4,
+      "max_cores": 32
+    }
   ]
 }

@@ -8,8 +8,8 @@ fn refusal(from: Str, to: Str) -> Text {
 
 test "a cluster is read with its machines and queues" {
   cluster = json.decode_strict<Cluster>(aurora_json)
-  expect cluster.queues.map(queue => queue.limit_minutes()) == [30, 1440, 10_080, 2880]
-  expect cluster.queues.map(queue => cluster.machine_of(queue).cores()) == [64, 64, 64, 64]
+  expect cluster.queues.map(queue => queue.limit_minutes()) == [30, 1440, 10_080, 2880, 1440]
+  expect cluster.queues.map(queue => cluster.machine_of(queue).cores()) == [64, 64, 64, 64, 64]
   expect cluster.machine_of(cluster.queues[3]).mib() == 2_048_000
   expect json.decode_strict<Cluster>(boreas_json).machines.get("compute")?.core_numbering
     == :interleaved

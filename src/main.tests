@@ -329,7 +329,10 @@ test "--tres-per-task is refused, since it can set a process's cores" with scena
 
 test "a kit has its estimate and its core map" with scenarios {
   with_tool(() => {
-    write_file("three", ocean_json.replace(`"processes": 50`, `"processes": 3`))
+    write_file(
+      "three",
+      ocean_json.replace(`"processes": 50`, `"processes": 3, "whole_machines": true`),
+    )
     expect run_command("three aurora boreas --out kits").exit_code == 0
     expect read_file("kits/aurora/estimate.txt") == run_command("three aurora").stdout
     heading = "rank\tmachine\tmemory_groups\tcores\n"

@@ -22,7 +22,7 @@ AWKWARD_WORDS = ["a b", "", "$HOME", "`id`", "it's", '"', "*", ":", "\\n", "é",
 RANK_VARIABLES = ["OMPI_COMM_WORLD_RANK", "PMI_RANK", "PMIX_RANK"]
 SHELL_STATES = [":", "set -C", "set +e", "set -fu -o pipefail", "set -a", "IFS=1", "set -- a b"]
 ENV = {"PATH": f"{HERE}/bin:{os.environ['PATH']}", "FAKE_STATE": str(HERE),
-       "FAKE_RANK_VARIABLE": "PMI_RANK"}
+       "FAKE_RANK_VARIABLE": "PMI_RANK", "FAKE_JOB_CORES": "8-19"}
 
 Job = namedtuple("Job", "script after env presets")
 Process = namedtuple("Process", "host folder threads cores command")
@@ -60,9 +60,10 @@ def write_kits(computation, clusters):
     return folder
 
 
-def kit_with_setup(name, setup):
+def kit_with_setup(name, setup, whole_machines):
     """Returns the kit for one short job with these setup lines."""
-    computation = {**example("ocean"), "processes": 2, "hours": 1, "clusters": {name: {"setup": setup}}}
+    computation = {**example("ocean"), "processes": 2, "hours": 1, "whole_machines": whole_machines,
+                   "clusters": {name: {"setup": setup}}}
     return write_kits(computation, [example(name)]) / name
 
 
@@ -224,17 +225,16 @@ def check_going_on(kit, job_count):
         assert (resumed.returncode, links(submitted())) == (0, whole), result.stderr
 
 
-def check_setup(name):
+def check_setup(name, whole_machines):
     """Whatever state the setup lines leave the shell in, the job runs as it would without them.
 
     What they leave to be done at the end, such as copying results, is done once, and can tell how
     the job went.
     """
-    scratch = HERE / f"scratch-{name}"
-    scratch.mkdir()
-    _, expected = run_job(submit(kit_with_setup(name, []))[1][0], 1)
+    scratch = Path(tempfile.mkdtemp(dir=HERE))
+    _, expected = run_job(submit(kit_with_setup(name, [], whole_machines))[1][0], 1)
     for line in SHELL_STATES:
-        (job,) = submit(kit_with_setup(name, ["""trap 'echo ended "$?"' EXIT""", line]))[1]
+        (job,) = submit(kit_with_setup(name, ["""trap 'echo ended "$?"' EXIT""", line], whole_machines))[1]
         for machines, program_exit, code, started in [(1, 0, 0, 2), (1, 7, 7, 1), (2, 0, 1, 0)]:
             result, processes = run_job(job, machines, FAKE_EXIT=str(program_exit), TMPDIR=scratch)
             assert (result.returncode, result.stdout) == (code, f"ended {code}\n"), (line, result)
@@ -242,12 +242,12 @@ def check_setup(name):
             assert not any(scratch.iterdir()), line
 
 
-def check_variables(name):
+def check_variables(name, whole_machines):
     """The program gets the researcher's variables as they were set, whatever they're called.
 
     Any lower-case word in a script might be one of its own variables, so all of those are tried.
     """
-    kit = kit_with_setup(name, [])
+    kit = kit_with_setup(name, [], whole_machines)
     text = "".join(script.read_text() for script in kit.glob("*.sh"))
     words = set(re.findall(r"\b(?!jobkit_)[a-z]\w*", text, re.ASCII))
 
@@ -255,7 +255,7 @@ def check_variables(name):
         assert run_job(job, 1)[0].returncode == 0
         return sorted(word for word in words if f"{word}=mine" not in recorded("environment"))
 
-    (job,) = submit(kit_with_setup(name, [f"export {word}=mine" for word in words]))[1]
+    (job,) = submit(kit_with_setup(name, [f"export {word}=mine" for word in words], whole_machines))[1]
     assert changed(job) == [], changed(job)
     # Only Slurm passes on the variables of the shell that submits the job.
     if example(name)["scheduler"] == "slurm":
@@ -263,7 +263,7 @@ def check_variables(name):
         assert changed(job) == [], changed(job)
 
     # process.sh has to set this one aside while it counts its cores.
-    (job,) = submit(kit_with_setup(name, ["export OMP_THREAD_LIMIT=9"]))[1]
+    (job,) = submit(kit_with_setup(name, ["export OMP_THREAD_LIMIT=9"], whole_machines))[1]
     assert run_job(job, 1)[0].returncode == 0 and "OMP_THREAD_LIMIT=9" in recorded("environment")
 
 
@@ -330,9 +330,12 @@ def main():
         check_chain(kits / name, computation, machine, job_count)
         check_going_on(kits / name, job_count)
         check_failures(kits / name, job_count)
-        check_setup(name)
-        check_variables(name)
+        check_setup(name, whole_machines=True)
+        check_variables(name, whole_machines=True)
         check_parts(name, machine)
+    # Aurora's shared queue is the cheapest for these, unless they ask for whole machines.
+    check_setup("aurora", whole_machines=False)
+    check_variables("aurora", whole_machines=False)
     check_every_mpi(kits / "boreas")
     check_presets(kits / "boreas", ["PBS_DPREFIX"])
     planned = ["ACCOUNT", "PARTITION", "TIMELIMIT", "MEM_PER_NODE", "MEM_PER_CPU", "EXCLUSIVE",
