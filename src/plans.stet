@@ -105,8 +105,33 @@ fn place(computation: Computation, queue: Queue, machine: Machine) -> Placement 
   Placement(machine, need, processes, needed)
 }
 
+// Whether the run may take part of a machine, and be charged for this many cores.
+spec fn can_share(computation: Computation, queue: Queue, machine: Machine, cores: Int) -> Bool {
+  need = need_of(computation)
+  queue.shared
+    and not computation.whole_machines
+    and parts.is_charge(machine, need, computation.processes, queue.core_multiple else 1, cores)
+}
+
 // Returns the part of a machine that the run takes, if it does.
 fn share(computation: Computation, queue: Queue, machine: Machine) -> Part? {
+  claim if result is some(part) {
+    part.machine == machine
+      and part.need == need_of(computation)
+      and part.processes == computation.processes
+      and can_share(computation, queue, machine, part.charged_cores())
+      and (part.charged_cores() < machine.cores() or not can_use(computation, queue, machine, 1))
+  }
+
+  claim every cores: Int {
+    if can_share(computation, queue, machine, cores) {
+      match result {
+        some(part) => part.charged_cores() <= cores
+        none => cores == machine.cores() and can_use(computation, queue, machine, 1)
+      }
+    }
+  }
+
   if not queue.shared or computation.whole_machines { return none }
   need = need_of(computation)
   part = try parts.take_part(machine, need, computation.processes, queue.core_multiple else 1)
@@ -117,7 +142,48 @@ fn share(computation: Computation, queue: Queue, machine: Machine) -> Part? {
   part
 }
 
+// A run takes any part that it may, unless one whole machine holds it for the same charge.
+spec fn is_right_kind(
+  computation: Computation,
+  queue: Queue,
+  machine: Machine,
+  allocation: Allocation,
+) -> Bool {
+  match allocation {
+    :part(part) => can_share(computation, queue, machine, part.charged_cores())
+      and (part.charged_cores() < machine.cores() or not can_use(computation, queue, machine, 1))
+    :whole(placement) => can_use(computation, queue, machine, placement.machines)
+      and every cores: Int {
+        if can_share(computation, queue, machine, cores) {
+          cores == machine.cores() and placement.machines == 1
+        }
+      }
+  }
+}
+
 fn allocate(computation: Computation, queue: Queue, machine: Machine) -> Allocation {
+  claim if succeeds {
+    result.machine() == machine
+      and result.need() == need_of(computation)
+      and result.processes() == computation.processes
+      and allows_machines(queue, machine, result.machines())
+      and is_right_kind(computation, queue, machine, result)
+  }
+
+  claim every cores: Int {
+    if can_share(computation, queue, machine, cores) {
+      succeeds and result.charged_cores() <= cores
+    }
+  }
+
+  claim every machines: Count {
+    if can_use(computation, queue, machine, machines) {
+      succeeds
+        and result.machines() <= machines
+        and result.charged_cores() <= machines * machine.cores()
+    }
+  }
+
   if share(computation, queue, machine) is some(part) { return :part(part) }
   :whole(place(computation, queue, machine))
 }
@@ -129,6 +195,17 @@ pub fn consider(computation: Computation, queue: Queue, machine: Machine) -> Ver
       and plan.allocation.processes() == computation.processes
       and plan.allocation.need() == need_of(computation)
       and plan.chain.work == work_of(computation)
+      and is_right_kind(computation, queue, machine, plan.allocation)
+  }
+
+  claim every cores: Int {
+    if can_share(computation, queue, machine, cores)
+        and allows_cores(queue, cores)
+        and chains.divide(work_of(computation), queue.limit_minutes()) is some(chain)
+        and chain.jobs <= queue.max_jobs
+        and cores * chain.minutes() <= Int.max_value() {
+      result is :fits(plan) and plan.allocation.charged_cores() <= cores
+    }
   }
 
   claim every machines: Count {
@@ -137,7 +214,9 @@ pub fn consider(computation: Computation, queue: Queue, machine: Machine) -> Ver
         and chains.divide(work_of(computation), queue.limit_minutes()) is some(chain)
         and chain.jobs <= queue.max_jobs
         and machines * machine.cores() * chain.minutes() <= Int.max_value() {
-      result is :fits(plan) and plan.allocation.machines() <= machines
+      result is :fits(plan)
+        and plan.allocation.machines() <= machines
+        and plan.allocation.charged_cores() <= machines * machine.cores()
     }
   }
 
@@ -195,7 +274,7 @@ pub fn cheapest(computation: Computation, cluster: Cluster) -> Plan? {
   best
 }
 
-// The two rules below are in the descriptions' own numbers, which are thousandths of a GiB and
+// The three rules below are in the descriptions' own numbers, which are thousandths of a GiB and
 // hundredths of an hour. So a slip in a conversion that the code and its claims share can't hide.
 pub proof fn the_machines_are_as_described(
   computation: Computation,
@@ -214,6 +293,22 @@ pub proof fn the_machines_are_as_described(
         < (placement.mib_per_machine() + 1) * 1000
       and placement.mib_per_machine() * 1000
         <= machine.memory_groups * machine.gib_per_group.units * 1024
+  }
+}
+
+pub proof fn the_part_is_as_described(computation: Computation, cluster: Cluster) {
+  spec threads = computation.processes * computation.threads_per_process
+  spec gib = computation.processes * computation.gib_per_process.units
+
+  claim if cheapest(computation, cluster) is some(plan) and plan.allocation is :part(part) {
+    plan.queue.shared
+      and not computation.whole_machines
+      and cluster.machines.get(plan.queue.machine) is some(machine)
+      and part.threads() == threads
+      and threads <= part.charged_cores() <= machine.memory_groups * machine.cores_per_group
+      and gib <= machine.memory_groups * machine.gib_per_group.units
+      and gib * 1024 < (part.mib() + 1) * 1000
+      and part.mib() * 1000 <= machine.memory_groups * machine.gib_per_group.units * 1024
   }
 }
 
@@ -276,6 +371,7 @@ pub proof fn no_queue_that_fits_is_turned_down(
 
   claim consider(computation, queue, machine) is :fits(plan)
     and plan.allocation.machines() <= layouts.size
+    and plan.allocation.charged_cores() <= layouts.size * machine.cores()
     and plan.chain.jobs <= stops.size
 
   prove every layout in layouts {
@@ -319,6 +415,69 @@ pub proof fn no_way_to_run_is_cheaper(
     prove plan.allocation.charged_cores() <= cores
     products_keep_their_order(plan.allocation.charged_cores(), plan.chain.minutes(), cores, minutes)
     products_keep_their_order(plan.core_minutes, price, cores * minutes, price)
+  }
+}
+
+// The same goes for a way to run on part of a machine, which is found to fit, with no more jobs.
+pub proof fn no_way_to_share_is_cheaper(
+  computation: Computation,
+  cluster: Cluster,
+  queue: Queue,
+  machine: Machine,
+  cores: Int,
+  stops: [Steps],
+) {
+  spec work = work_of(computation)
+  spec price = queue.price_per_core_hour.units
+  spec minutes = most_minutes(computation, stops.size)
+
+  require cluster.queues.has(queue), cluster.machines.get(queue.machine) == machine
+  require can_share(computation, queue, machine, cores), allows_cores(queue, cores)
+  require chains.is_division(work, queue.limit_minutes(), stops), stops.size <= queue.max_jobs
+  require cores * minutes <= Int.max_value()
+
+  claim consider(computation, queue, machine) is :fits(plan) and plan.chain.jobs <= stops.size
+  claim cheapest(computation, cluster) is some(chosen) and chosen.cost() <= cores * minutes * price
+
+  chains.no_division_has_fewer_jobs(work, queue.limit_minutes(), stops)
+  if chains.divide(work, queue.limit_minutes()) is some(chain) {
+    prove 0 <= chain.minutes() <= minutes
+    prove cores * chain.minutes() <= Int.max_value()
+  }
+
+  if verdict(computation, cluster, queue) is :fits(plan) {
+    products_keep_their_order(plan.allocation.charged_cores(), plan.chain.minutes(), cores, minutes)
+    products_keep_their_order(plan.core_minutes, price, cores * minutes, price)
+  }
+}
+
+// Staff can mark a queue as shared without harming anyone who used it before.
+pub proof fn sharing_a_queue_never_costs_more(
+  computation: Computation,
+  queue: Queue,
+  machine: Machine,
+) {
+  require not queue.shared, queue.min_machines == 1
+  claim if consider(computation, queue, machine) is :fits(before) {
+    consider(computation, Queue { ..queue, shared: true }, machine) is :fits(after)
+      and after.cost() <= before.cost()
+  }
+
+  spec shared = Queue { ..queue, shared: true }
+  if consider(computation, queue, machine) is :fits(before) {
+    prove can_use(computation, shared, machine, before.allocation.machines())
+    prove chains.divide(work_of(computation), shared.limit_minutes()) == before.chain
+    if consider(computation, shared, machine) is :fits(after) {
+      prove after.chain == before.chain
+      products_keep_their_order(
+        after.allocation.charged_cores(),
+        after.chain.minutes(),
+        before.allocation.charged_cores(),
+        before.chain.minutes(),
+      )
+      spec price = queue.price_per_core_hour.units
+      products_keep_their_order(after.core_minutes, price, before.core_minutes, price)
+    }
   }
 }
 
