@@ -24,3 +24,13 @@ END
 [ "$(tail -n +2 kits/huge/core-map.tsv | cut -f 2,4 | sort -u | wc -l)" -eq 1000000 ]
 grep -q 'steps 999900000001 to 1000000000000\.' kits/huge/job-10000.sh
 [ ! -e kits/huge/job-10001.sh ]
+
+# The same chain, in part of one enormous machine.
+sed -e 's/"memory_groups": 8, "cores_per_group": 16/"memory_groups": 65535, "cores_per_group": 65535/' \
+  -e 's/"price_per_core_hour": 1/&, "shared": true/' cluster.json > shared.json
+sed 's/"gib_per_process": 1,/"gib_per_process": 0.001,/' computation.json > light.json
+
+"$PROGRAM" light.json shared.json --out parts > estimate
+[ "$(head -n 1 estimate)" = "huge: queue hour, for up to 20000000000.00 SU" ]
+[ "$(tail -n 1 parts/huge/core-map.tsv | tr '\t' ' ')" = "999999 0 - 1999998-1999999" ]
+[ -e parts/huge/job-10000.sh ]
