@@ -16,7 +16,7 @@ and gets a kit for each cluster where a queue fits:
 | submit.sh | Submits the jobs, so that each waits for the one before it to succeed |
 | job-1.sh, job-2.sh, … | The job scripts |
 | process.sh | Pins one process to its cores with `taskset`, counts them with `nproc`, and runs the command |
-| core-map.tsv | Each process's rank, machine, memory groups and cores, all numbered from 0 |
+| core-map.tsv | Each process's rank, machine, memory groups and cores, all numbered from 0. A part's differs, as below |
 | estimate.txt | The estimate |
 
 Copy a kit to a place that all of its cluster's machines can read, and run its submit.sh from the
@@ -25,7 +25,8 @@ folder where the command should run. If job 3 fails, `submit.sh 3` submits it an
 jobkit exits with 1 if no queue on any cluster fits, 2 for bad input, and 3 if it can't write.
 
 ## Describing a computation
-See [examples/ocean.json](examples/ocean.json). A field with a default can be left out.
+See [examples/ocean.json](examples/ocean.json), or the smaller [examples/tides.json](examples/tides.json).
+A field with a default can be left out.
 
 | Field | Meaning | Default |
 |-|-|-|
@@ -38,6 +39,7 @@ See [examples/ocean.json](examples/ocean.json). A field with a default can be le
 | steps | How many steps the run has, numbered from 1 | none |
 | checkpoint_every | Work is saved after each multiple of this many steps | none, so one job |
 | overhead_minutes | What each job spends on starting, restoring and saving | 0 |
+| whole_machines | Never take part of a machine, as for a timing run | false |
 | clusters | By cluster name, an `account` to charge and `setup` lines of shell | none |
 
 In the command, `{first_step}`, `{last_step}` and `{step_count}` stand for one job's part of the run.
@@ -67,10 +69,13 @@ a list of `queues`.
 | name | The queue or partition | |
 | machine | The kind of machine that it runs on | |
 | time_limit_hours | The longest job | |
-| price_per_core_hour | Charged for every core of a job's machines | |
+| price_per_core_hour | Charged for every core of a job's machines, or of its part of one | |
 | min_machines, max_machines | How many machines a job may have | 1, and all |
 | max_jobs | The longest chain | 10,000 |
 | directives | More options for the scheduler, such as `--qos=long` | none |
+| shared | A run may take part of a machine. `min_machines` can't then be above 1 | false |
+| core_multiple | Only in a shared queue: a part's charged cores are rounded up to a multiple of this | 1 |
+| max_cores | Only in a shared queue: the most cores that a job may be charged for | none |
 
 A cluster is refused if a directive would override the plan, by setting a job's queue, account,
 machines, processes, memory or time, or how it's started, restarted or chained.
@@ -79,25 +84,51 @@ machines, processes, memory or time, or how it's started, restarted or chained.
 In either kind of description, a `setup` line is refused if it begins with `#SBATCH` or `#PBS` after
 any blanks. The scheduler wouldn't read it there, so such options belong in a queue's `directives`.
 
+## Sharing a machine
+    out/jobkit examples/tides.json examples/aurora.json
+
+In a shared queue, a run that fits in one machine takes just part of it. It's charged for its threads,
+or for its memory's share of the cores if that's more. A larger run takes whole machines, as in any
+queue. [NOTES.md](NOTES.md) has the exact rules.
+
+**`shared` needs a scheduler that confines jobs to their cores,** as Slurm's `task/cgroup` plugin and
+PBS's cgroups hook can. The scheduler picks a part's cores, so each job finds them as it starts, and
+orders them by memory group and then by number. The core map's last column, `job_cores`, gives each
+process's places in that order, from 0. Its machine is `0`, and its memory groups are `-`.
+
+A job fails before its setup lines or its command if it has fewer cores than threads. It also fails if
+it may run on all of the machine's cores but is charged for fewer, since then none were set aside.
+Only the described cores count. So if Slurm counts each hardware thread as a CPU, give the queue a
+directive such as `--threads-per-core=1`.
+
 ## What's proved, and what's tested
 These are proved of every plan, from the numbers in the descriptions:
-- No core is given to two threads. Every thread gets a core that its machine has, in its process's
-  memory groups, which are the fewest that hold that process.
-- Processes only share a memory group if it has the cores and the memory for them all.
+- On whole machines, no core is given to two threads. Every thread gets a core that its machine has,
+  in its process's memory groups, which are the fewest that hold that process. Processes only share a
+  memory group if it has the cores and the memory for them all.
+- In a part, each thread has a place of its own among the job's cores, and the machine has a core for
+  each. Turning places into real cores is only tested.
+- A run takes a part just if the queue is shared, it doesn't ask for whole machines, and one machine
+  has its cores and memory, unless one whole machine holds it for the same charge.
+- A part is charged for the fewest cores that cover its threads and its memory's share, and that are a
+  multiple of `core_multiple` or else all of the machine's.
+- Marking a queue `shared`, and nothing else, never raises a run's charge there or stops it fitting.
 - The processes on a machine need no more memory than it has, and it's asked for no more than it has.
   What's asked for is the fullest machine's need, rounded up to whole MiB. It only falls short if
   that would be more than the machine has, and then by under 1 MiB.
 - The jobs cover every step once, in order, and each but the last ends at a checkpoint.
 - Each job asks for the fewest whole minutes that cover its steps and overhead, and keeps to the
-  queue's limits on time and machines. The chain keeps to its limit on jobs.
+  queue's limits on time, machines and cores. The chain keeps to its limit on jobs.
 - If there's any way to run the computation in a queue, that queue is found to fit, with the fewest
-  machines and the fewest jobs. "Any way" keeps to NOTES.md's rules: no machine is idle, a process
-  that spans memory groups has them to itself, and time is in whole minutes. Memory isn't rounded, so
-  an exact fit counts. The proof leaves out runs of about 2^63 core-minutes or more.
+  machines and the fewest jobs. "Any way" is on a part or on whole machines, and keeps to NOTES.md's
+  rules: no machine is idle, a process that spans a whole machine's memory groups has them to itself,
+  and time is in whole minutes. Memory isn't rounded, so an exact fit counts. The proof leaves out
+  runs of about 2^63 core-minutes or more.
 - The chosen plan costs no more than any such way to run in any of the cluster's queues, apart from
   a minute a job for rounding.
-- A plan's cost is the queue's price for every core of its machines, for the sum of its jobs' minutes.
-  Those exceed the run and each job's overhead by less than a minute a job.
+- A plan's cost is the queue's price for every core of its whole machines, or its part's charged
+  cores, for the sum of its jobs' minutes. Those exceed the run and each job's overhead by less than a
+  minute a job.
 - Of a cluster's queues that fit, none has a plan that costs less than the chosen one, and one is
   chosen if there are any. Choosing always ends, and never crashes.
 
@@ -118,8 +149,11 @@ The proofs start once the descriptions have been read, and stop at the plan. The
   missing. That's tried with the real `taskset` and GNU OpenMP, where those are installed, but not
   with cores that a scheduler has reserved. The system decides which thread runs on which of the
   process's cores.
+- That a part's job runs only on cores that it was given, in the order above, or fails. That's tried
+  with the real `taskset` standing in for the scheduler, on every choice from four cores, and with a
+  fake one for larger machines. A job can't tell whether the scheduler gave its cores to another too.
 - That kits are written whole or not at all, even after a kill or a power cut, and replace nothing.
 
 These are checked when a job runs: that it was given as many machines as its core map needs, that
-each process has a rank that's in the map, and that it can have every core in that rank's row. If
-not, the job fails.
+each process has a rank that's in the map, and that it can have every core in that rank's row. A
+part's job also checks that it has enough cores, and that it's confined. If not, the job fails.
