@@ -1,7 +1,10 @@
 # Notes
 
 ## Open questions
-None.
+- Should a `steps_done` that isn't a multiple of `checkpoint_every` be refused? The ticket doesn't
+  call it bad input, and a finished run may have ended between checkpoints, so it's accepted. Job 1
+  restores that very step, and jobs still break only at multiples (rule 4). But if the program never
+  saved that step, job 1 has nothing to restore, and jobkit can't tell.
 
 ## Rules that must always hold
 1. No core is given to two threads, and every thread gets a core that exists. A command never starts
@@ -10,7 +13,8 @@ None.
    of what its processes need.
 3. The cheapest queue that fits is chosen, and a queue that fits is never turned down. None is
    turned down, or given an extra machine, because memory was rounded.
-4. Chained jobs break only at checkpoints, and together cover every step once, in order.
+4. Chained jobs break only at checkpoints, and together cover every step after `steps_done` once, in
+   order, and no other.
 5. Every job asks for enough time for its steps, and for no more time or machines than its queue
    allows.
 6. A kit is written whole or not at all, and never over files that are already there.
@@ -20,6 +24,8 @@ None.
 9. Where it's allowed, marking a queue `shared`, and nothing else, never raises a run's charge or
    stops it fitting.
 10. Only a shared queue gives a run part of a machine, and never one that asks for `whole_machines`.
+11. A researcher pays only for the steps that are left, and for each job's overhead and rounding.
+12. A `steps_done` of 0 gives the same estimates and kits as leaving it out.
 
 ## Other rules
 - Each cluster gets a kit for its own cheapest queue.
@@ -59,6 +65,11 @@ None.
   the machine's whole memory, rounded down once, if that's less. The estimate's Memory line shows
   what's asked for and the whole.
 - Each job of a chain runs to the last checkpoint that it has time for, or to the end of the run.
+  Checkpoints are counted from the start of the whole run, and not from `steps_done`.
+- A queue needs the time for the longest stretch of the steps left that has no checkpoint inside it.
+  That's the time that "to reach a checkpoint" gives, even if the stretch ends at the run's end.
+- If `steps_done` is above 0, an estimate has a line such as `Steps     751 to 1000` just before its
+  Time line. It gives both numbers even if they're equal, with no commas.
 - The charge is for all the time that the jobs ask for. It's compared exactly, and printed rounded up
   to two places. A tie goes to the queue with fewer jobs, and then to the one that's listed first.
 - The cheapest cluster is named only if several fit and they all charge in the same unit. A tie
