@@ -4,6 +4,7 @@ import ./commands { Word }
 import ./values { Count, Gib, Hours, Name, Seconds, SetupLine }
 
 pub type Steps = Int where it >= 1
+pub type StepsDone = Int where it >= 0
 pub type Overhead = Int where 0 <= it <= 1_000_000
 
 // What differs from one cluster to the next.

@@ -228,7 +228,7 @@ pub fn consider(computation: Computation, queue: Queue, machine: Machine) -> Ver
 
   work = work_of(computation)
   chain = chains.divide(work, queue.limit_minutes())
-    else return :refused(:too_little_time(work.minutes_for(work.shortest_job())))
+    else return :refused(:too_little_time(work.minutes_for(work.longest_stretch())))
   if chain.jobs > queue.max_jobs { return :refused(:too_many_jobs(chain.jobs)) }
   core_minutes = cores.checked_mul(chain.minutes()) else return :refused(:too_large_to_price)
   :fits(Plan { queue, allocation, chain, core_minutes })
