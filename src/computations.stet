@@ -19,12 +19,15 @@ pub data Computation {
   gib_per_process: Gib,
   hours: Hours,
   steps: Steps? = none,
+  steps_done: StepsDone = 0,  // An earlier run has finished these.
   checkpoint_every: Steps? = none,
   overhead_minutes: Overhead = 0,  // Each job spends this on starting, restoring and saving.
   whole_machines: Bool = false,    // Other jobs on the machine would upset a timing run.
   clusters: Map<Text, Site> = Map(),
 }
-  where command.first() is some(program) and not program.is_empty(), "the command names no program",
+  where steps_done == 0 or checkpoint_every is not none, "steps_done needs checkpoint_every",
+    steps_done < (steps else 1), "steps_done has to be below steps, or no step is left to run",
+    command.first() is some(program) and not program.is_empty(), "the command names no program",
     steps is not none or not commands.has_placeholder(command),
     "the command's placeholders need steps",
     (checkpoint_every else 1) <= (steps else 1), "checkpoint_every is above steps",

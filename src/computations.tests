@@ -30,6 +30,20 @@ test "so is a placeholder with a format, a sum or a dollar sign" {
   expect refusal(`{restart_step}`, near_miss).starts_with(`"command[1]": the placeholders`)
 }
 
+test "steps_done has to leave a step to run, and needs checkpoints" {
+  expect refusal(`"hours"`, "\"steps_done\": {each(0, 1, 250, 9999)}, \"hours\"") == "accepted"
+  expect refusal(`"hours"`, `"steps_done": -1, "hours"`) == `"steps_done": must be at least 0`
+  expect refusal(`"hours"`, `"steps_done": 2.5, "hours"`).starts_with(`"steps_done": `)
+
+  none_left = "steps_done has to be below steps, or no step is left to run"
+  expect refusal(`"hours"`, "\"steps_done\": {each(10_000, 10_250)}, \"hours\"") == none_left
+  expect refusal(`"steps": 10000`, `"steps_done": 250`) == none_left
+
+  expect refusal(`"checkpoint_every": 250`, `"steps_done": 0`) == "accepted"
+  expect refusal(`"checkpoint_every": 250`, `"steps_done": 1`)
+    == "steps_done needs checkpoint_every"
+}
+
 // The words that a job would be given, once its placeholders are filled in.
 fn filled_in(command: [Word], first: Int, last: Int) -> List<Text> {
   command.map(word => {

@@ -60,6 +60,7 @@ pub fn need_of(computation: Computation) -> Need {
 // A run with no stated steps is one long step.
 pub fn work_of(computation: Computation) -> Work {
   claim result.steps == (computation.steps else 1)
+  claim result.steps_done == computation.steps_done
   claim result.checkpoint_every == (computation.checkpoint_every else result.steps)
   claim result.seconds * 100 == computation.hours.units * 3600
   claim result.overhead_minutes == computation.overhead_minutes
@@ -67,6 +68,7 @@ pub fn work_of(computation: Computation) -> Work {
   steps = computation.steps else 1
   Work {
     steps,
+    steps_done: computation.steps_done,
     checkpoint_every: computation.checkpoint_every else steps,
     seconds: computation.seconds(),
     overhead_minutes: computation.overhead_minutes,
@@ -348,9 +350,11 @@ pub spec fn is_way_to_run(
     and stops.size <= queue.max_jobs
 }
 
-// The run and each job's overhead, with a minute a job for rounding.
+// The steps that are left and each job's overhead, with a minute a job for rounding.
 pub spec fn most_minutes(computation: Computation, jobs: Int) -> Int {
-  computation.hours.units * 60 / 100 + jobs * (computation.overhead_minutes + 1)
+  steps = computation.steps else 1
+  computation.hours.units * 60 * (steps - computation.steps_done) / (100 * steps)
+    + jobs * (computation.overhead_minutes + 1)
 }
 
 // If there's any way to run the computation in a queue, then the queue is found to fit, and with no

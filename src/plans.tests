@@ -24,6 +24,15 @@ test "one job wins if it can't be divided, or if restarting costs more than it s
   expect choice(Computation { ..ocean(), overhead_minutes: 700 }, aurora()) == ("week", 4, 1)
 }
 
+test "a queue is judged and charged by the steps that are left" {
+  expect cheapest(Computation { ..ocean(), steps_done: 7500 }, aurora())?.core_minutes
+    == 4 * 64 * (1500 + 2 * 10)
+  expect misfit(Computation { ..ocean(), steps_done: 9750 }, boreas(), "short")
+    == :too_little_time(160)
+  expect misfit(Computation { ..ocean(), steps: 10_100, steps_done: 10_000 }, boreas(), "short")
+    is none
+}
+
 test "dear machines win if far fewer of them are needed" {
   expect choice(Computation { ..ocean(), processes: 16, gib_per_process: 121 }, aurora())
     == ("bigmem", 1, 3)
@@ -107,6 +116,7 @@ test "no size of computation, machine or queue overflows" (
   gib_per_process: Gib,
   hours: Hours,
   steps: Steps,
+  done_pick: Steps,
   interval: Steps,
   overhead_minutes: Overhead,
   time_limit_hours: Hours,
@@ -121,6 +131,7 @@ test "no size of computation, machine or queue overflows" (
     gib_per_process,
     hours,
     steps,
+    steps_done: each(0, done_pick % steps),
     checkpoint_every: min(interval, steps),
     overhead_minutes,
   }
@@ -167,9 +178,12 @@ data Request {
   threads: Few,
   memory: Few,
   steps: Several,
+  done_pick: Several?,
   interval: Few,
   is_timed: Bool,
 }
+
+fn Request.steps_done(self) -> Int { (@done_pick else 0) % @steps }
 
 // Adds cores to a part until they pay for it, and returns them if it fitted.
 fn plain_part(request: Request, offer: Offer) -> Int? {
@@ -212,11 +226,11 @@ fn plain_charge(request: Request, offer: Offer) -> Int? {
   cores = try (plain_part(request, offer) else plain_machines(request, offer))
   if offer.sharing?.most_cores is some(most) and cores > most { return none }
 
-  var done = 0, hours = 0
+  var done = request.steps_done(), hours = 0
   while done < request.steps {
     var end = min(done + offer.hours - 1, request.steps)
     while end < request.steps and end % request.interval != 0 { end -= 1 }
-    if end == done { return none }
+    if end <= done { return none }
     hours += 1 + end - done
     done = end
   }
@@ -259,6 +273,7 @@ test "the chosen queue and its charge match a plain model's" (
     gib_per_process: portion * request.memory,
     hours: Hours(request.steps),
     steps: request.steps,
+    steps_done: request.steps_done(),
     checkpoint_every: min(request.interval, request.steps),
     overhead_minutes: 60,
     whole_machines: request.is_timed,
