@@ -37,10 +37,17 @@ pub fn estimate(computation: Computation, outcome: Outcome) -> Text {
 fn details(computation: Computation, cluster: Cluster, plan: Plan) -> List<List<Text>> {
   allocation = plan.allocation
   price = plan.queue.price_per_core_hour.text().without_trailing_zeros()
-  [
+  var rows: List<List<Text>> = [
     ["Machines", machines_line(allocation, plan.queue.machine)],
     ["Cores", cores_line(allocation)],
     ["Memory", "{allocation.mib_per_machine()} MiB of each machine's {allocation.machine().mib()}"],
+  ]
+  work = plan.chain.work
+  if work.steps_done > 0 {
+    rows.push(["Steps", "{work.steps_done + 1} to {work.steps}"])
+  }
+
+  rows + [
     ["Time", "{duration(plan.chain.minutes())} in {plan.chain.jobs.with_noun("job", "jobs")}"],
     [
       "Charge",
