@@ -19,6 +19,7 @@ data Draw {
   memory_pick: Several,
   has_spare_memory: Bool,  // Without it, processes often fill their memory groups exactly.
   steps: Several,
+  done_pick: Several?,  // Without it, steps_done is left out.
   interval_pick: Few,
   run_tenths: Many,  // Time is in tenths of an hour.
   spare_tenths: Several,
@@ -30,6 +31,7 @@ data Draw {
 fn Draw.cores(self) -> Int { @groups * @cores_per_group }
 fn Draw.processes(self) -> Int { @min_machines + @extra_processes - 1 }
 fn Draw.threads(self) -> Int { 1 + (@thread_pick - 1) % @cores() }
+fn Draw.steps_done(self) -> Int { (@done_pick else 0) % @steps }
 fn Draw.interval(self) -> Int { min(@interval_pick, @steps) }
 
 // In hundredths of a GiB.
@@ -53,10 +55,11 @@ fn tenths(count: Int) -> Text { "{count / 10}.{count % 10}" }
 fn hundredths(count: Int) -> Text { "{count / 100}.{(count % 100).zero_pad(2)}" }
 
 fn Draw.computation(self) -> Text {
+  done: Text = if @done_pick is none { "" } else { "\"steps_done\": {@steps_done()}," }
   """
     \{"name": "run", "command": ["run", "\{last_step}"], "processes": {@processes()},
     "threads_per_process": {@threads()}, "gib_per_process": {hundredths(@process_hundredths())},
-    "hours": {tenths(@run_tenths)}, "steps": {@steps}, "checkpoint_every": {@interval()},
+    "hours": {tenths(@run_tenths)}, "steps": {@steps}, "checkpoint_every": {@interval()}, {done}
     "overhead_minutes": {@overhead_minutes}, "clusters": \{"here": \{"account": "mine"}}}
     """
 }
@@ -222,7 +225,7 @@ fn check_kit(draw: Draw) {
     expect loads.size >= draw.min_machines
     expect kit_file("process.sh").contains("\njobkit_threads={draw.threads()}\n")
 
-    var jobs = 0, steps_done = 0, minutes = 0
+    var jobs = 0, steps_done = draw.steps_done(), minutes = 0
     while read_file("kits/here/job-{jobs + 1}.sh") is not none {
       jobs += 1
       (last, asked) = check_job(draw, loads, jobs, steps_done)
@@ -237,7 +240,13 @@ fn check_kit(draw: Draw) {
     charge = hundredths((loads.size * draw.cores() * minutes * draw.price).ceil_div(60))
     expect result.stdout.starts_with("here: queue cheap, for up to {charge} SU\n")
     memory = "{draw.asked_mib(loads)} MiB of each machine's {draw.machine_mib()}"
-    expect result.stdout.contains("\n  Memory    {memory}\n")
+    steps: Text = if draw.steps_done() == 0 {
+      ""
+    } else {
+      "  Steps     {draw.steps_done() + 1} to {draw.steps}\n"
+    }
+
+    expect result.stdout.contains("\n  Memory    {memory}\n{steps}  Time ")
   })
 }
 
@@ -259,6 +268,7 @@ test "so do those for unequal machines, and for processes that span groups" with
     memory_pick,
     has_spare_memory: true,
     steps: 11,
+    done_pick: none,
     interval_pick: 3,
     run_tenths: 100,
     spare_tenths: 1,

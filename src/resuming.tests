@@ -192,6 +192,18 @@ test "with no steps done, a run needs no steps and has no line for them" with sc
   })
 }
 
+test "a steps_done of 0 gives the same kit as none" with scenarios {
+  with_tool(() => {
+    write_cluster("rome", each("slurm", "pbs"), [day()])
+    left_out = flow(long_run, 0).replace(`, "steps_done": 0`, "")
+    expect run_on(flow(long_run, 0), "rome --out zero") == run_on(left_out, "rome --out none")
+    jobs = List.filled_by(5, index => "job-{index + 1}.sh")
+    for name in jobs + ["submit.sh", "process.sh", "core-map.tsv", "estimate.txt"] {
+      expect read_file("zero/rome/{name}") is some(text) and read_file("none/rome/{name}") == text
+    }
+  })
+}
+
 test "a bad steps_done is refused by name" with scenarios {
   no_checkpoints = `"hours": 10, "steps": 1000, "overhead_minutes": 10`
   (bad, why) = each(

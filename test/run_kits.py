@@ -159,7 +159,8 @@ def check_chain(kit, computation, machine, job_count):
     assert links(jobs) == [(f"job-{n}.sh", str(99 + n) if n > 1 else None) for n in numbers]
 
     parts = [check_job(job, computation, machine) for job in jobs]
-    assert [step for part in parts for step in part] == list(range(1, computation["steps"] + 1))
+    left = range(computation.get("steps_done", 0) + 1, computation["steps"] + 1)
+    assert [step for part in parts for step in part] == list(left)
     assert all(part[-1] % computation["checkpoint_every"] == 0 for part in parts[:-1])
 
 
@@ -333,6 +334,10 @@ def main():
         check_setup(name, whole_machines=True)
         check_variables(name, whole_machines=True)
         check_parts(name, machine)
+        # One run goes on from a checkpoint, and one from the end of a shorter run.
+        for steps_done, jobs_left in [(5250, {"aurora": 3, "boreas": 1}), (5107, {"aurora": 3, "boreas": 2})]:
+            rest = {**computation, "steps_done": steps_done}
+            check_chain(write_kits(rest, [example(name)]) / name, rest, machine, jobs_left[name])
     # Aurora's shared queue is the cheapest for these, unless they ask for whole machines.
     check_setup("aurora", whole_machines=False)
     check_variables("aurora", whole_machines=False)
