@@ -276,7 +276,7 @@ pub fn cheapest(computation: Computation, cluster: Cluster) -> Plan? {
   best
 }
 
-// The three rules below are in the descriptions' own numbers, which are thousandths of a GiB and
+// The four rules below are in the descriptions' own numbers, which are thousandths of a GiB and
 // hundredths of an hour. So a slip in a conversion that the code and its claims share can't hide.
 pub proof fn the_machines_are_as_described(
   computation: Computation,
@@ -325,9 +325,27 @@ pub proof fn the_jobs_are_as_described(computation: Computation, cluster: Cluste
     }
 
     stops_well
+      and computation.steps_done < job.first
+      and (number > 1 or job.first == computation.steps_done + 1)
       and (job.last - job.first + 1) * computation.hours.units * 60
         <= (job.minutes - computation.overhead_minutes) * 100 * steps
       and job.minutes * 100 <= plan.queue.time_limit_hours.units * 60
+  }
+}
+
+// The time that's paid for is the share of `hours` for the steps that are left, each job's
+// overhead, and under a minute a job of rounding.
+pub proof fn only_the_steps_left_are_paid_for(computation: Computation, cluster: Cluster) {
+  spec steps = computation.steps else 1
+  spec left = steps - computation.steps_done
+
+  claim if cheapest(computation, cluster) is some(plan) {
+    minutes = plan.chain.minutes()
+    working = minutes - plan.chain.jobs * computation.overhead_minutes
+    rounding = working * 100 * steps - left * computation.hours.units * 60
+    0 <= rounding < plan.chain.jobs * 100 * steps
+      and plan.cost()
+        == plan.allocation.charged_cores() * minutes * plan.queue.price_per_core_hour.units
   }
 }
 
@@ -355,6 +373,16 @@ pub spec fn most_minutes(computation: Computation, jobs: Int) -> Int {
   steps = computation.steps else 1
   computation.hours.units * 60 * (steps - computation.steps_done) / (100 * steps)
     + jobs * (computation.overhead_minutes + 1)
+}
+
+proof fn no_chain_takes_longer(computation: Computation, chain: Chain, jobs: Int) {
+  require chain.work == work_of(computation), chain.jobs <= jobs
+  claim 0 <= chain.minutes() <= most_minutes(computation, jobs)
+
+  spec steps = computation.steps else 1
+  spec working = chain.minutes() - chain.jobs * (computation.overhead_minutes + 1)
+  prove working * 100 * steps <= computation.hours.units * 60 * (steps - computation.steps_done)
+  prove chain.minutes() <= most_minutes(computation, chain.jobs)
 }
 
 // If there's any way to run the computation in a queue, then the queue is found to fit, and with no
@@ -387,7 +415,7 @@ pub proof fn no_queue_that_fits_is_turned_down(
   prove can_use(computation, queue, machine, layouts.size)
   chains.no_division_has_fewer_jobs(work, queue.limit_minutes(), stops)
   if chains.divide(work, queue.limit_minutes()) is some(chain) {
-    prove 0 <= chain.minutes() <= minutes
+    no_chain_takes_longer(computation, chain, stops.size)
     prove layouts.size * machine.cores() * chain.minutes() <= Int.max_value()
   }
 }
@@ -415,7 +443,7 @@ pub proof fn no_way_to_run_is_cheaper(
 
   no_queue_that_fits_is_turned_down(computation, queue, machine, layouts, stops)
   if verdict(computation, cluster, queue) is :fits(plan) {
-    prove 0 <= plan.chain.minutes() <= minutes
+    no_chain_takes_longer(computation, plan.chain, stops.size)
     prove plan.allocation.charged_cores() <= cores
     products_keep_their_order(plan.allocation.charged_cores(), plan.chain.minutes(), cores, minutes)
     products_keep_their_order(plan.core_minutes, price, cores * minutes, price)
@@ -445,7 +473,7 @@ pub proof fn no_way_to_share_is_cheaper(
 
   chains.no_division_has_fewer_jobs(work, queue.limit_minutes(), stops)
   if chains.divide(work, queue.limit_minutes()) is some(chain) {
-    prove 0 <= chain.minutes() <= minutes
+    no_chain_takes_longer(computation, chain, stops.size)
     prove cores * chain.minutes() <= Int.max_value()
   }
 
