@@ -213,8 +213,9 @@ proof fn no_jobs_get_further(work: Work, limit_minutes: Int, stops: [Steps], mos
   if jobs > 1 {
     no_jobs_get_further(work, limit_minutes, stops, most, jobs - 1)
 
-    // A job does at most `most` steps, and goes from one checkpoint to another.
     spec steps = done_by(work, stops, jobs) - done_by(work, stops, jobs - 1)
+
+    // A job after the first does at most `most` steps, and goes from one checkpoint to another.
     prove steps <= most
 
     // So that's a whole number of intervals.

@@ -382,7 +382,6 @@ proof fn no_chain_takes_longer(computation: Computation, chain: Chain, jobs: Int
   spec steps = computation.steps else 1
   spec working = chain.minutes() - chain.jobs * (computation.overhead_minutes + 1)
   prove working * 100 * steps <= computation.hours.units * 60 * (steps - computation.steps_done)
-  prove chain.minutes() <= most_minutes(computation, chain.jobs)
 }
 
 // If there's any way to run the computation in a queue, then the queue is found to fit, and with no
@@ -474,7 +473,6 @@ pub proof fn no_way_to_share_is_cheaper(
   chains.no_division_has_fewer_jobs(work, queue.limit_minutes(), stops)
   if chains.divide(work, queue.limit_minutes()) is some(chain) {
     no_chain_takes_longer(computation, chain, stops.size)
-    prove cores * chain.minutes() <= Int.max_value()
   }
 
   if verdict(computation, cluster, queue) is :fits(plan) {
