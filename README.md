@@ -21,6 +21,7 @@ and gets a kit for each cluster where a queue fits:
 
 Copy a kit to a place that all of its cluster's machines can read, and run its submit.sh from the
 folder where the command should run. If job 3 fails, `submit.sh 3` submits it and the rest again.
+To keep the work that it saved, see [Going on after a job is killed](#going-on-after-a-job-is-killed).
 
 jobkit exits with 1 if no queue on any cluster fits, 2 for bad input, and 3 if it can't write.
 
@@ -37,19 +38,42 @@ A field with a default can be left out.
 | gib_per_process | The most memory that a process uses | |
 | hours | How long the whole run takes, without overhead | |
 | steps | How many steps the run has, numbered from 1 | none |
+| steps_done | How many of those an earlier run has finished. It has to be below `steps`, and needs `checkpoint_every` if it's above 0 | 0 |
 | checkpoint_every | Work is saved after each multiple of this many steps | none, so one job |
 | overhead_minutes | What each job spends on starting, restoring and saving | 0 |
 | whole_machines | Never take part of a machine, as for a timing run | false |
 | clusters | By cluster name, an `account` to charge and `setup` lines of shell | none |
 
 In the command, `{first_step}`, `{last_step}` and `{step_count}` stand for one job's part of the run.
-`{restart_step}` is the checkpoint to restore, which is 0 in the first job. With checkpoints, the
-command needs either `{last_step}`, or `{step_count}` with `{first_step}` or `{restart_step}`, so that
-the program knows where to stop. With neither `{first_step}` nor `{restart_step}`, the program has to
-find its own checkpoint.
+`{restart_step}` is the checkpoint to restore, which is `steps_done` in the first job. With
+checkpoints, the command needs either `{last_step}`, or `{step_count}` with `{first_step}` or
+`{restart_step}`, so that the program knows where to stop. With neither `{first_step}` nor
+`{restart_step}`, the program has to find its own checkpoint.
 
 A `clusters` entry is refused if its name differs only in case from a given cluster's. Any other that
 matches no given cluster is ignored, and named in a line on standard error.
+
+## Going on after a job is killed
+Say that ocean's job 3, which runs steps 4501 to 6750, is killed at step 6612.
+
+1. Find the last step that the program saved in full. Here that's 6500, in state-6500.nc.
+2. Cancel any of the old kit's jobs that are still waiting, so that no step is run twice.
+3. Add `"steps_done": 6500` to the computation. `steps` and `hours` still describe the whole run, so
+   leave them alone, unless `hours` was too low.
+4. Write a kit to a new folder, and run its submit.sh from the same folder as before.
+
+       out/jobkit ocean.json examples/aurora.json --out rest
+       rest/aurora/submit.sh
+
+The estimate now says `Steps     6501 to 10000`, and the queue is chosen and charged for just those.
+The new kit's jobs are numbered from 1, and its job 1 restores step 6500.
+
+You can move to another cluster in the same way, once you've copied the saved work there. To take a
+finished run further, set `steps_done` to its last saved step, and raise both `steps` and `hours`.
+
+**`steps_done` has to be a step that the program saved,** which jobkit can't check. It needn't be a
+multiple of `checkpoint_every`, since a program may also save at the end of a run. Jobs still break
+only at those multiples.
 
 ## Describing a cluster
 See [examples/aurora.json](examples/aurora.json). A cluster has a `name`, a `scheduler` (`slurm` or
@@ -116,7 +140,8 @@ These are proved of every plan, from the numbers in the descriptions:
 - The processes on a machine need no more memory than it has, and it's asked for no more than it has.
   What's asked for is the fullest machine's need, rounded up to whole MiB. It only falls short if
   that would be more than the machine has, and then by under 1 MiB.
-- The jobs cover every step once, in order, and each but the last ends at a checkpoint.
+- The jobs cover every step after `steps_done` once, in order, and no other. Each but the last ends
+  at a checkpoint.
 - Each job asks for the fewest whole minutes that cover its steps and overhead, and keeps to the
   queue's limits on time, machines and cores. The chain keeps to its limit on jobs.
 - If there's any way to run the computation in a queue, that queue is found to fit, with the fewest
@@ -127,8 +152,8 @@ These are proved of every plan, from the numbers in the descriptions:
 - The chosen plan costs no more than any such way to run in any of the cluster's queues, apart from
   a minute a job for rounding.
 - A plan's cost is the queue's price for every core of its whole machines, or its part's charged
-  cores, for the sum of its jobs' minutes. Those exceed the run and each job's overhead by less than a
-  minute a job.
+  cores, for the sum of its jobs' minutes. Those are the share of `hours` for the steps that are left,
+  each job's overhead, and less than a minute a job of rounding.
 - Of a cluster's queues that fit, none has a plan that costs less than the chosen one, and one is
   chosen if there are any. Choosing always ends, and never crashes.
 
@@ -137,7 +162,8 @@ The proofs start once the descriptions have been read, and stop at the plan. The
   refusing directives that would override the plan. The options that are refused come from a list, so
   **one that isn't listed, such as a site's own, is passed on unchecked**. What a `setup` line does
   isn't checked either.
-- How ties are broken, and which cluster is the cheapest.
+- How ties are broken, which cluster is the cheapest, and the reasons that queues don't fit.
+- That a `steps_done` of 0 gives the same estimate and kit as leaving it out.
 - Turning a plan into scripts, a core map and an estimate. Kits are written for generated
   descriptions, and each job's directives and steps, each row of the core map and the printed charge
   are checked against the description.
