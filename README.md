@@ -126,14 +126,16 @@ Only the described cores count. So if Slurm counts each hardware thread as a CPU
 directive such as `--threads-per-core=1`.
 
 ## What's proved, and what's tested
-These are proved of every plan, from the numbers in the descriptions:
+These are proved of every plan. They take the descriptions' numbers to be right, and every step to
+last equally long on any machine:
 - On whole machines, no core is given to two threads. Every thread gets a core that its machine has,
   in its process's memory groups, which are the fewest that hold that process. Processes only share a
   memory group if it has the cores and the memory for them all.
 - In a part, each thread has a place of its own among the job's cores, and the machine has a core for
   each. Turning places into real cores is only tested.
-- A run takes a part just if the queue is shared, it doesn't ask for whole machines, and one machine
-  has its cores and memory, unless one whole machine holds it for the same charge.
+- A run takes a part whenever the queue is shared, one machine has its cores and memory, and it doesn't
+  ask for whole machines, and never otherwise. But if one whole machine holds it for the same charge,
+  it takes that.
 - A part is charged for the fewest cores that cover its threads and its memory's share, and that are a
   multiple of `core_multiple` or else all of the machine's.
 - Marking a queue `shared`, and nothing else, never raises a run's charge there or stops it fitting.
@@ -144,18 +146,20 @@ These are proved of every plan, from the numbers in the descriptions:
   at a checkpoint.
 - Each job asks for the fewest whole minutes that cover its steps and overhead, and keeps to the
   queue's limits on time, machines and cores. The chain keeps to its limit on jobs.
-- If there's any way to run the computation in a queue, that queue is found to fit, with the fewest
-  machines and the fewest jobs. "Any way" is on a part or on whole machines, and keeps to NOTES.md's
-  rules: no machine is idle, a process that spans a whole machine's memory groups has them to itself,
-  and time is in whole minutes. Memory isn't rounded, so an exact fit counts. The proof leaves out
-  runs of about 2^63 core-minutes or more.
-- The chosen plan costs no more than any such way to run in any of the cluster's queues, apart from
+- If there's an allowed way to run the computation in a queue, that queue is found to fit, with the
+  fewest machines and the fewest jobs. An exact fit in memory counts.
+- The chosen plan costs no more than any allowed way to run in any of the cluster's queues, apart from
   a minute a job for rounding.
-- A plan's cost is the queue's price for every core of its whole machines, or its part's charged
-  cores, for the sum of its jobs' minutes. Those are the share of `hours` for the steps that are left,
-  each job's overhead, and less than a minute a job of rounding.
+- A plan's cost is the queue's price, times its cores, times its jobs' time. The cores are all those of
+  its whole machines, or those that its part is charged for. The time is the share of `hours` for the
+  steps that are left, plus each job's overhead, plus under a minute a job of rounding.
 - Of a cluster's queues that fit, none has a plan that costs less than the chosen one, and one is
   chosen if there are any. Choosing always ends, and never crashes.
+
+An "allowed way" keeps to the queue's limits, leaves no machine idle, and asks for whole minutes. On
+whole machines, each process also stays inside one memory group, or has several to itself. So **a
+script written by hand may cost less**: 3 processes of 20 threads take two machines that each have two
+groups of 32 cores, though one has cores enough. Runs of about 2^63 core-minutes or more are left out.
 
 The proofs start once the descriptions have been read, and stop at the plan. These are only tested:
 - Reading the descriptions, with the rules for commands, `clusters` entries and `setup` lines, and
@@ -182,4 +186,6 @@ The proofs start once the descriptions have been read, and stop at the plan. The
 
 These are checked when a job runs: that it was given as many machines as its core map needs, that
 each process has a rank that's in the map, and that it can have every core in that rank's row. A
-part's job also checks that it has enough cores, and that it's confined. If not, the job fails.
+part's job also checks that it has enough cores, and that it doesn't have all of the machine's unless
+it's charged for them. If a check fails, so does the job. Nothing checks that a process was started on
+the right machine, or that a part's cores are its alone.
