@@ -67,3 +67,67 @@ Each of these was seen. Most are gaps that README.md or NOTES.md names.
   take two machines of 64 cores. The owner has settled this rule, and README.md now gives the example.
 - **`--out "$PWD"` replaces an empty current folder,** though `--out .` is refused. The shell is left
   in the deleted one, where `ls` shows no kit.
+
+## 2027-01-08, a second look, at 694da9f
+The code hasn't changed, so the two bugs above are still open. Scripts were again run with the fake
+schedulers and the real `taskset`. But this time each job was started by its `#!` line, as Slurm does.
+The tests start jobs with `bash job-1.sh`, which skips that line.
+
+Tried, with nothing wrong found:
+- 30 random chains, whole and shared, on both schedulers, with a program that really saves and restores.
+  Each was then taken further with `steps_done`. Every process ran every step once, in order.
+- `--out` with faults injected by `strace`: a quota error at each write, sync, close and new folder,
+  and a system with no locks, `renameat2` or `openat2`. The kit was always whole or absent, and whole
+  if jobkit exited with 0.
+- `--out` in a group's setgid folder, in a private one and inside another kit, and odd cluster names.
+- About 50 ways to write a value, such as `1e6`, `"1"` and `null`, and files with a BOM or in UTF-16.
+- Line breaks, control characters and shell syntax beside placeholders, and 16 more kinds of setup.
+
+### Bugs
+**1. On Slurm, a job can replace the researcher's `PATH`, and run another program than theirs.** It's
+usual to activate a Python environment and then submit. On Debian, with this as py.json:
+
+    {"name": "py", "processes": 1, "gib_per_process": 1, "hours": 1,
+     "command": ["python3", "-c", "import sys; print(sys.prefix)"]}
+
+    jobkit py.json aurora.json --out kits
+    python3 -m venv --without-pip venv && . venv/bin/activate
+    kits/aurora/submit.sh
+
+To stand in for Slurm, add the fake `srun` and `scontrol`, and a `module` that does nothing, to the end
+of `PATH` in a scratch home's .bash_profile. Then, in the same shell and with that as `HOME`:
+
+    export JOBKIT_DIR=$PWD/kits/aurora SLURM_SUBMIT_DIR=$PWD SLURM_JOB_NODELIST=n0
+    kits/aurora/job-1.sh
+
+- Right: it prints the path of venv. NOTES.md says that the program gets the researcher's variables
+  unchanged, and `PATH` isn't among its exceptions. `bash kits/aurora/job-1.sh` does print that.
+- Seen: it prints `/usr` and exits with 0, with no warning. The system's Python ran, so a real run would
+  use other versions of its packages, or fail after its wait in the queue. `VIRTUAL_ENV` still names
+  venv, so a log of it would mislead.
+- Any variable that a login profile sets goes the same way. With `export DATA_DIR=/default` in
+  .bash_profile, `DATA_DIR=/mine submit.sh` gives the program `/default`.
+- With `exec dash` in .bash_profile, as someone might write to change shells, the job runs nothing,
+  prints nothing and exits with 0. So the next job would start.
+
+This isn't the first review's bug 2, which is about PBS and dash. Neither README.md nor NOTES.md says
+that a job reads the login profiles.
+
+### For the owner to decide
+Each of these was seen in a kit or a run. What a real scheduler would then do wasn't tried.
+- **A directive that keeps its prefix is accepted.** A setup line `#SBATCH --qos=long` is refused, with
+  the advice that it belongs in `directives`. Moved there as it is, it gives `#SBATCH #SBATCH --qos=long`,
+  which Slurm should take for a comment. `#PBS` is doubled too. Should the prefix be refused or dropped?
+- **A placeholder with no closing brace is passed on.** `["p", "--from={first_step", "--to={last_step}"]`
+  gets a kit with no warning, whose jobs all have the same literal `--from`. Other near misses are refused.
+- **A misspelled `clusters` entry still gets a kit,** with one line on standard error and exit code 0.
+  With `auora` for `aurora`, it has none of that entry's setup lines, and charges the default account.
+- **Only some of a queue's directives outrank the shell's variables.** With `--wckey=a` or
+  `--signal=USR1@60`, sbatch still gets `SBATCH_WCKEY` and `SBATCH_SIGNAL`. NOTES.md's "`SBATCH_QOS` and
+  the like" reads as if they'd be cleared. And if no directive sets those options, `SBATCH_GRES` and
+  `SBATCH_CLUSTERS` get through, though they could add a charge or send the job to another cluster.
+- **A part that's charged for every core, but asks for fewer, may run unconfined.** 3 processes of
+  2.5 GiB, on 4 cores in two groups of 4 GiB, ask for 3 cores and don't ask for the machine. With nothing
+  confining them, they took cores 0 to 2, though the scheduler may have given one of those to another job.
+- **A job succeeds if process.sh is empty,** as it could be after a copy to the cluster that ran out of
+  quota. Nothing runs, and the next job would start.
