@@ -1,84 +1,20 @@
 #!/usr/bin/env python3
 """Runs the kits' scripts against fake schedulers, and checks what each process is really given."""
-import json
-import os
 import random
 import re
 import shlex
 import shutil
-import subprocess
 import tempfile
-from collections import namedtuple
 from itertools import cycle, groupby
 from pathlib import Path
 
-PROJECT = Path(__file__).resolve().parent.parent
-EXAMPLES = PROJECT / "examples"
-HERE = Path.cwd()
-KITS = HERE / "it's my kits"
-CLUSTERS = ["aurora", "boreas"]
+from harness import (CLUSTERS, HERE, example, install_fakes, kit_with_setup, machines_asked_for,
+                     recorded, run, run_job, submit, submitted, write_kits)
+
 AWKWARD_WORDS = ["a b", "", "$HOME", "`id`", "it's", '"', "*", ":", "\\n", "é", "{print}"]
 # Open MPI's, MPICH's, and that of a launcher that only speaks PMIx.
 RANK_VARIABLES = ["OMPI_COMM_WORLD_RANK", "PMI_RANK", "PMIX_RANK"]
 SHELL_STATES = [":", "set -C", "set +e", "set -fu -o pipefail", "set -a", "IFS=1", "set -- a b"]
-ENV = {"PATH": f"{HERE}/bin:{os.environ['PATH']}", "FAKE_STATE": str(HERE),
-       "FAKE_RANK_VARIABLE": "PMI_RANK", "FAKE_JOB_CORES": "8-19"}
-
-Job = namedtuple("Job", "script after env presets")
-Process = namedtuple("Process", "host folder threads cores command")
-
-
-def install_fakes():
-    (HERE / "bin").mkdir()
-    fakes = {"sbatch": "scheduler", "qsub": "scheduler", "srun": "launcher", "mpiexec": "launcher",
-             "scontrol": "scontrol", "taskset": "taskset"}
-    for name, fake in fakes.items():
-        shutil.copy(PROJECT / "fixtures" / "fakes" / fake, HERE / "bin" / name)
-    (HERE / "bin" / "module").symlink_to(shutil.which("true"))
-
-
-def run(command, /, cwd=HERE, **env):
-    return subprocess.run(command, cwd=cwd, env={**ENV, **env}, capture_output=True, text=True)
-
-
-def recorded(name):
-    return (HERE / name).read_text().splitlines()
-
-
-def example(name):
-    return json.loads((EXAMPLES / f"{name}.json").read_text())
-
-
-def write_kits(computation, clusters):
-    """Returns a new folder that has the clusters' kits."""
-    folder = Path(tempfile.mkdtemp(dir=KITS))
-    files = [HERE / f"description-{number}" for number in range(1 + len(clusters))]
-    for file, description in zip(files, [computation, *clusters]):
-        file.write_text(json.dumps(description))
-    result = run([os.environ["PROGRAM"], *files, "--out", folder])
-    assert result.returncode == 0, result.stderr
-    return folder
-
-
-def kit_with_setup(name, setup, whole_machines):
-    """Returns the kit for one short job with these setup lines."""
-    computation = {**example("ocean"), "processes": 2, "hours": 1, "whole_machines": whole_machines,
-                   "clusters": {name: {"setup": setup}}}
-    return write_kits(computation, [example(name)]) / name
-
-
-def submitted():
-    records = map(json.loads, recorded("submitted"))
-    return [Job(**{**each, "script": Path(each["script"])}) for each in records]
-
-
-def submit(kit, /, *arguments, **env):
-    """Returns how submit.sh ended, and the jobs that the scheduler took."""
-    (HERE / "submitted").write_text("")
-    result = run([kit.relative_to(HERE) / "submit.sh", *arguments], **env)
-    jobs = submitted()
-    assert all(job.script.parent == kit for job in jobs)
-    return result, jobs
 
 
 def advice(result):
@@ -89,24 +25,6 @@ def advice(result):
 def links(jobs):
     """Returns each job's script, with the id that it waits for."""
     return [(job.script.name, job.after) for job in jobs]
-
-
-def machines_asked_for(script):
-    """Returns the number of machines, and the MiB on each."""
-    text = script.read_text()
-    chunks = re.findall(r"(\d+):ncpus", text) or re.findall(r"--nodes=(\d+)", text)
-    return sum(map(int, chunks)), int(re.search(r"mem=(\d+)", text)[1])
-
-
-def run_job(job, machines, **env):
-    """Starts a job in another folder, with only the variables that its scheduler passed on."""
-    hosts = [f"node{number}" for number in range(machines)]
-    (HERE / "nodes").write_text("".join(f"{host}\n{host}\n" for host in hosts))
-    (HERE / "processes").write_text("")
-    allocation = {"SLURM_JOB_NODELIST": ",".join(hosts), "PBS_NODEFILE": str(HERE / "nodes")}
-    result = run(["bash", job.script], cwd=HERE / "bin", **{**job.env, **allocation, **env})
-    lines = [line.split("|") for line in recorded("processes")]
-    return result, [Process(*fields[:4], tuple(fields[4:])) for fields in lines]
 
 
 def expand(core_list):
@@ -320,7 +238,6 @@ def check_parts(name, machine):
 
 def main():
     install_fakes()
-    KITS.mkdir()
     computation = example("ocean")
     steps = "{restart_step} {first_step} {last_step} {step_count}"
     computation.update(command=["./ocean", steps, *AWKWARD_WORDS], processes=53, steps=10_007)

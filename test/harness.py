@@ -1,0 +1,92 @@
+"""Writes kits with the built program, submits them to fake schedulers, and runs their jobs."""
+import json
+import os
+import re
+import shutil
+import subprocess
+import tempfile
+from collections import namedtuple
+from pathlib import Path
+
+PROJECT = Path(__file__).resolve().parent.parent
+EXAMPLES = PROJECT / "examples"
+HERE = Path.cwd()
+KITS = HERE / "it's my kits"
+CLUSTERS = ["aurora", "boreas"]  # One has Slurm, and the other PBS.
+ENV = {"PATH": f"{HERE}/bin:{os.environ['PATH']}", "FAKE_STATE": str(HERE),
+       "FAKE_RANK_VARIABLE": "PMI_RANK", "FAKE_JOB_CORES": "8-19"}
+
+Job = namedtuple("Job", "script after env presets")
+Process = namedtuple("Process", "host folder threads cores command")
+
+
+def install_fakes():
+    KITS.mkdir()
+    (HERE / "bin").mkdir()
+    fakes = {"sbatch": "scheduler", "qsub": "scheduler", "srun": "launcher", "mpiexec": "launcher",
+             "scontrol": "scontrol", "taskset": "taskset"}
+    for name, fake in fakes.items():
+        shutil.copy(PROJECT / "fixtures" / "fakes" / fake, HERE / "bin" / name)
+    (HERE / "bin" / "module").symlink_to(shutil.which("true"))
+
+
+def run(command, /, cwd=HERE, **env):
+    return subprocess.run(command, cwd=cwd, env={**ENV, **env}, capture_output=True, text=True)
+
+
+def recorded(name):
+    return (HERE / name).read_text().splitlines()
+
+
+def example(name):
+    return json.loads((EXAMPLES / f"{name}.json").read_text())
+
+
+def write_kits(computation, clusters):
+    """Returns a new folder that has the clusters' kits."""
+    folder = Path(tempfile.mkdtemp(dir=KITS))
+    files = [HERE / f"description-{number}" for number in range(1 + len(clusters))]
+    for file, description in zip(files, [computation, *clusters]):
+        file.write_text(json.dumps(description))
+    result = run([os.environ["PROGRAM"], *files, "--out", folder])
+    assert result.returncode == 0, result.stderr
+    return folder
+
+
+def kit_with_setup(name, setup, whole_machines):
+    """Returns the kit for one short job with these setup lines."""
+    computation = {**example("ocean"), "processes": 2, "hours": 1, "whole_machines": whole_machines,
+                   "clusters": {name: {"setup": setup}}}
+    return write_kits(computation, [example(name)]) / name
+
+
+def submitted():
+    records = map(json.loads, recorded("submitted"))
+    return [Job(**{**each, "script": Path(each["script"])}) for each in records]
+
+
+def submit(kit, /, *arguments, **env):
+    """Returns how submit.sh ended, and the jobs that the scheduler took."""
+    (HERE / "submitted").write_text("")
+    result = run([kit.relative_to(HERE) / "submit.sh", *arguments], **env)
+    jobs = submitted()
+    assert all(job.script.parent == kit for job in jobs)
+    return result, jobs
+
+
+def machines_asked_for(script):
+    """Returns the number of machines, and the MiB on each."""
+    text = script.read_text()
+    chunks = re.findall(r"(\d+):ncpus", text) or re.findall(r"--nodes=(\d+)", text)
+    return sum(map(int, chunks)), int(re.search(r"mem=(\d+)", text)[1])
+
+
+def run_job(job, machines, **env):
+    """Starts a job in another folder, with only the variables that its scheduler passed on."""
+    hosts = [f"node{number}" for number in range(machines)]
+    (HERE / "nodes").write_text("".join(f"{host}\n{host}\n" for host in hosts))
+    (HERE / "processes").write_text("")
+    allocation = {"SLURM_JOB_NODELIST": ",".join(hosts), "PBS_NODEFILE": str(HERE / "nodes")}
+    result = run(["bash", job.script], cwd=HERE / "bin", **{**job.env, **allocation, **env})
+    lines = [line.split("|") for line in recorded("processes")]
+    return result, [Process(*fields[:4], tuple(fields[4:])) for fields in lines]
