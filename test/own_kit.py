@@ -1,5 +1,7 @@
 #!/usr/bin/env python3
 """Checks that submit.sh submits its own kit's jobs, with other kits nearby."""
+import os
+import random
 import shutil
 
 from harness import CLUSTERS, HERE, example, install_fakes, run, submitted, write_kits
@@ -32,9 +34,56 @@ def check_linked_folder(name):
     check_submits(kit, [f"../kits/{name}/submit.sh"], home / "run")
 
 
+def kits_with_links(name, draws):
+    """Returns folders that each hold a kit, and have links to one another's folders and scripts.
+
+    The same few names are used everywhere, so a path that's misread often leads to another kit.
+    """
+    kits = [HERE / f"linked-{name}"]
+    for depth in range(2):
+        kits += [kit / child for kit in kits[depth:] for child in ["-a", "b c"]]
+    for number, kit in enumerate(kits):
+        place_kit(name, kit, hours=1, command=[f"./program-{number}", "{last_step}"])
+
+    scripts = [kit / "submit.sh" for kit in kits]
+    for kit in kits:
+        for link, targets in [("folder", kits), ("go.sh", scripts)]:
+            target = draws.choice(targets)
+            (kit / link).symlink_to(draws.choice([target, os.path.relpath(target, kit)]))
+        scripts.append(kit / "go.sh")
+    return kits
+
+
+def wander(start, kits, draws):
+    """Returns a relative path from one kit's folder to another's, by way of links and parents."""
+    steps = ["."]
+    for step in draws.choices(["..", "..", "folder", "folder", "-a", "b c"], k=draws.randrange(5)):
+        if start.joinpath(*steps, step).resolve() in kits:
+            steps.append(step)
+    return "/".join(steps[1:] or steps)
+
+
+def check_every_route(name):
+    """However submit.sh is reached, its kit is the one where the system finds the script itself."""
+    draws = random.Random(name)
+    kits = kits_with_links(name, draws)
+    for _ in range(100):
+        cwd = kits[0] / wander(kits[0], kits, draws)
+        folder, script = wander(cwd, kits, draws), draws.choice(["submit.sh", "go.sh"])
+        path = draws.choice([f"{folder}/{script}", f"{cwd}/{folder}/{script}"])
+        shell = draws.choice([["sh", "--"], ["bash", "--"], ["sh", "-c", '"./$0"' if path[0] == "-" else '"$0"']])
+        check_submits((cwd / path).resolve().parent, [*shell, path], cwd, CDPATH=draws.choice(kits))
+
+    # A link may also be found on the PATH, and bash looks there for a script that it's given.
+    (HERE / "bin" / f"go-{name}").symlink_to(kits[1] / "submit.sh")
+    for shell in [[], ["bash"]]:
+        check_submits(kits[1], [*shell, f"go-{name}"], kits[2])
+
+
 def main():
     install_fakes()
     for name in CLUSTERS:
+        check_every_route(name)
         check_linked_folder(name)
 
 
