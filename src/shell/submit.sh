@@ -1,5 +1,6 @@
-JOBKIT_DIR=$(CDPATH='' cd -- "$(dirname -- "$0")" && pwd)
-export JOBKIT_DIR
+# The kit is where this file really is, after every link. If bash found it on the PATH, $0 has no folder.
+jobkit_self=$(readlink -f -- "${BASH_SOURCE-$0}")
+export JOBKIT_DIR="${jobkit_self%/*}"
 
 quoted() { printf "'%s'" "$(printf '%s\n' "$1" | sed "s/'/'\\\\''/g")"; }
 
