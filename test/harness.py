@@ -2,6 +2,7 @@
 import json
 import os
 import re
+import shlex
 import shutil
 import subprocess
 import tempfile
@@ -13,10 +14,10 @@ EXAMPLES = PROJECT / "examples"
 HERE = Path.cwd()
 KITS = HERE / "it's my kits"
 CLUSTERS = ["aurora", "boreas"]  # One has Slurm, and the other PBS.
-ENV = {"PATH": f"{HERE}/bin:{os.environ['PATH']}", "FAKE_STATE": str(HERE),
+ENV = {"PATH": f"{HERE}/bin:{os.environ['PATH']}", "HOME": str(HERE), "FAKE_STATE": str(HERE),
        "FAKE_RANK_VARIABLE": "PMI_RANK", "FAKE_JOB_CORES": "8-19"}
 
-Job = namedtuple("Job", "script after env presets")
+Job = namedtuple("Job", "script text after env presets")
 Process = namedtuple("Process", "host folder threads cores command")
 
 
@@ -28,6 +29,12 @@ def install_fakes():
     for name, fake in fakes.items():
         shutil.copy(PROJECT / "fixtures" / "fakes" / fake, HERE / "bin" / name)
     (HERE / "bin" / "module").symlink_to(shutil.which("true"))
+    write_profile()
+
+
+def write_profile(*lines):
+    """Writes the researcher's login profile. It always finds the fakes, as the system's may not."""
+    (HERE / ".bash_profile").write_text("\n".join([f"PATH={shlex.quote(ENV['PATH'])}", *lines, ""]))
 
 
 def run(command, /, cwd=HERE, **env):
@@ -82,11 +89,15 @@ def machines_asked_for(script):
 
 
 def run_job(job, machines, **env):
-    """Starts a job in another folder, with only the variables that its scheduler passed on."""
+    """Starts a job as its scheduler would: from a copy of its script, by that script's #! line, in
+    another folder, and with only the variables that were passed on."""
+    spooled = HERE / "spooled"
+    spooled.write_text(job.text)
+    spooled.chmod(0o700)
     hosts = [f"node{number}" for number in range(machines)]
     (HERE / "nodes").write_text("".join(f"{host}\n{host}\n" for host in hosts))
     (HERE / "processes").write_text("")
     allocation = {"SLURM_JOB_NODELIST": ",".join(hosts), "PBS_NODEFILE": str(HERE / "nodes")}
-    result = run(["bash", job.script], cwd=HERE / "bin", **{**job.env, **allocation, **env})
+    result = run([spooled], cwd=HERE / "bin", **{**job.env, **allocation, **env})
     lines = [line.split("|") for line in recorded("processes")]
     return result, [Process(*fields[:4], tuple(fields[4:])) for fields in lines]

@@ -37,10 +37,10 @@ def write_kit(scheduler, numbering, cores_per_group, processes, threads, gib=0.1
 
 def run_job(kit, given):
     """Returns the exit code, standard error, and the cores that each process's threads may run on."""
-    env = {"PATH": os.environ["PATH"], "JOBKIT_DIR": kit, "KIND": "own",
+    env = {"PATH": os.environ["PATH"], "HOME": HERE, "JOBKIT_DIR": kit, "KIND": "own",
            "SLURM_SUBMIT_DIR": HERE, "SLURM_JOB_NODELIST": "node0",
            "PBS_O_WORKDIR": HERE, "PBS_NODEFILE": HERE / "nodes", "FAKE_RANK_VARIABLE": "PMI_RANK"}
-    command = ["taskset", "-c", ",".join(map(str, given)), "bash", kit / "job-1.sh"]
+    command = ["taskset", "-c", ",".join(map(str, given)), kit / "job-1.sh"]
     result = subprocess.run(command, env=env, capture_output=True, text=True)
     return result.returncode, result.stderr, [json.loads(line) for line in result.stdout.splitlines()]
 
