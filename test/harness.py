@@ -38,11 +38,17 @@ def write_profile(*lines):
 
 
 def run(command, /, cwd=HERE, **env):
-    return subprocess.run(command, cwd=cwd, env={**ENV, **env}, capture_output=True, text=True)
+    return subprocess.run(command, cwd=cwd, env={**ENV, **env}, stdin=subprocess.DEVNULL,
+                          capture_output=True, text=True)
 
 
 def recorded(name):
     return (HERE / name).read_text().splitlines()
+
+
+def program_variables():
+    """Returns the variables that the last process was started with."""
+    return dict(entry.split("=", 1) for entry in (HERE / "environment").read_text().split("\0")[:-1])
 
 
 def example(name):

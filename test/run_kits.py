@@ -9,7 +9,7 @@ from itertools import cycle, groupby
 from pathlib import Path
 
 from harness import (CLUSTERS, HERE, example, install_fakes, kit_with_setup, machines_asked_for,
-                     recorded, run, run_job, submit, submitted, write_kits)
+                     program_variables, run, run_job, submit, submitted, write_kits)
 
 AWKWARD_WORDS = ["a b", "", "$HOME", "`id`", "it's", '"', "*", ":", "\\n", "é", "{print}"]
 # Open MPI's, MPICH's, and that of a launcher that only speaks PMIx.
@@ -172,7 +172,8 @@ def check_variables(name, whole_machines):
 
     def changed(job):
         assert run_job(job, 1)[0].returncode == 0
-        return sorted(word for word in words if f"{word}=mine" not in recorded("environment"))
+        given = program_variables()
+        return sorted(word for word in words if given.get(word) != "mine")
 
     (job,) = submit(kit_with_setup(name, [f"export {word}=mine" for word in words], whole_machines))[1]
     assert changed(job) == [], changed(job)
@@ -183,7 +184,7 @@ def check_variables(name, whole_machines):
 
     # process.sh has to set this one aside while it counts its cores.
     (job,) = submit(kit_with_setup(name, ["export OMP_THREAD_LIMIT=9"], whole_machines))[1]
-    assert run_job(job, 1)[0].returncode == 0 and "OMP_THREAD_LIMIT=9" in recorded("environment")
+    assert run_job(job, 1)[0].returncode == 0 and program_variables()["OMP_THREAD_LIMIT"] == "9"
 
 
 def jobs_of_a_part(name, core_multiple=1, setup=(), hours=1):
