@@ -26,6 +26,7 @@
 10. Only a shared queue gives a run part of a machine, and never one that asks for `whole_machines`.
 11. A researcher pays only for the steps that are left, and for each job's overhead and rounding.
 12. A `steps_done` of 0 gives the same estimates and kits as leaving it out.
+13. On Slurm, a login profile never replaces a variable that the job was submitted with.
 
 ## Other rules
 - Each cluster gets a kit for its own cheapest queue.
@@ -84,8 +85,13 @@
 - submit.sh ignores the shell's variables that would override the plan, such as `SBATCH_PARTITION`.
   `SBATCH_ACCOUNT` still counts if the computation names no account, and `SBATCH_QOS` and the like
   if the queue's directives don't set that option.
-- The program gets the researcher's variables unchanged, except those whose names begin with
-  `jobkit_` in either case, and those that would change the plan, such as `OMP_NUM_THREADS`.
+- The program gets the variables that README.md describes unchanged, except those whose names begin
+  with `jobkit_` in either case, those that would change the plan, such as `OMP_NUM_THREADS`, and
+  those that a shell keeps for itself, such as `PWD`.
+- A job has another shell read the login profiles, once, and takes over its variables, functions,
+  aliases, options, traps, limits and umask. It doesn't take its open files, priority or cores.
+- On Slurm, `module`, what it calls, `srun` and `scontrol` are looked for on the profiles' `PATH` if
+  they aren't on the job's. Nothing else is.
 - If the scheduler gives no id for a job, submit.sh stops, and prints the command that goes on from
   there. The job may have been queued anyway, so it says to cancel that first.
 - An empty folder that's given to `--out` is replaced, so it loses its group and any access list. It

@@ -53,6 +53,17 @@ checkpoints, the command needs either `{last_step}`, or `{step_count}` with `{fi
 A `clusters` entry is refused if its name differs only in case from a given cluster's. Any other that
 matches no given cluster is ignored, and named in a line on standard error.
 
+## A job's variables
+A job reads bash's login profiles, runs the setup lines, and then starts the command. So `module`
+works in setup lines, and those can change any variable that isn't read-only. If a profile ends or
+replaces its shell, as `exit` or `exec dash` does, the job fails and says so.
+
+- **On Slurm,** the variables that you submit with, `PATH` included, keep their values whatever a
+  profile sets, and so do the scheduler's own for the job. Those that only a profile sets arrive too.
+- **On PBS, none of the submitting shell's variables are passed on,** as is usual there. Put such
+  settings, and the activation of a virtual environment, in setup lines.
+- **On either, exported functions and names such as `my.var` may not reach the program.**
+
 ## Going on after a job is killed
 Say that ocean's job 3, which runs steps 4501 to 6750, is killed at step 6612.
 

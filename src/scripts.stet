@@ -2,7 +2,7 @@
 //
 // The scripts' variables begin with jobkit_, because setting one that the researcher has exported
 // would change it for their program too.
-import ./clusters { Cluster }
+import ./clusters { Cluster, Scheduler }
 import ./commands
 import ./computations { Computation }
 import ./parts { Part }
@@ -14,9 +14,11 @@ const find_job_cores: Str = embed "shell/job_cores.sh"
 const find_row: Str = embed "shell/process.sh"
 const look_up_places: Str = embed "shell/places.sh"
 const prepare_pinning: Str = embed "shell/pinning.sh"
+const read_profiles: Str = embed "shell/login.sh"
+const search_login_path: Str = embed "shell/login_path.sh"
 const submit_jobs: Str = embed "shell/submit.sh"
 
-// A job runs in a login shell, because that's where `module` is defined.
+// With -p, bash doesn't begin by reading the file in BASH_ENV, which could replace any variable.
 pub fn job(computation: Computation, cluster: Cluster, plan: Plan, number: Int) -> Text {
   scheduler = cluster.scheduler
   site = computation.site(cluster.name)
@@ -37,9 +39,11 @@ pub fn job(computation: Computation, cluster: Cluster, plan: Plan, number: Int) 
       sh "$JOBKIT_DIR/process.sh" {steps.first} {steps.last}{pass_cores}
     """
   """
-    #!/bin/bash -l
+    #!/bin/bash -p
     {schedulers.directives(scheduler, plan, steps, name, site.account)}
     # Job {number} of {plan.chain.jobs} runs steps {steps.first} to {steps.last}.
+    set +p
+    {log_in(scheduler)}
     set -e
     : "$\{JOBKIT_DIR:?start this job with submit.sh}"
     cd {schedulers.work_folder(scheduler)}
@@ -49,6 +53,15 @@ pub fn job(computation: Computation, cluster: Cluster, plan: Plan, number: Int) 
     {indented(launch)})
 
     """
+}
+
+// Slurm starts a job with the variables that it was submitted with, which outrank a profile's. PBS
+// starts it with a few defaults, such as a bare PATH, and leaves the rest to the profiles.
+fn log_in(scheduler: Scheduler) -> Text {
+  match scheduler {
+    :slurm => "jobkit_kept=$(compgen -e)\n\n{read_profiles}\n{search_login_path}"
+    :pbs => "jobkit_kept=\n\n{read_profiles}"
+  }
 }
 
 // The job finds its cores, and not each process, since a launcher may start those anywhere.

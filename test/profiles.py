@@ -22,11 +22,11 @@ HABITS = ["echo welcome", "cd /", "set -- a b", "set -eu", "set -aC", "read -r a
           "shopt -s extglob\nf() { case a in @(a|b)) ;; esac; }\nshopt -u extglob"]
 
 
-def run_with(kit, profile, **submitted_with):
+def run_with(kit, profile, inherited={}, **submitted_with):
     """Returns how the kit's one job ended, and its program's variables, or None if that didn't run."""
     write_profile(*profile)
     (job,) = submit(kit, **submitted_with)[1]
-    result, processes = run_job(job, 1)
+    result, processes = run_job(job, 1, **inherited)
     return result, program_variables() if processes else None
 
 
@@ -121,6 +121,10 @@ def check_module(name):
     for definition, loaded in definitions:
         result, got = run_with(kit, [f"PATH=$PATH:{site}", definition])
         assert (result.returncode, result.stderr, got.get("LOADED")) == (0, "", loaded), (definition, result)
+
+    # Where sh is bash, submit.sh passes on a module function that was exported.
+    _, got = run_with(kit, [f"PATH=$PATH:{site}"], {"BASH_FUNC_module%%": "() { export LOADED=exported; }"})
+    assert got["LOADED"] == "exported", got
 
     for each in hidden:
         each.with_suffix(".hidden").rename(each)
