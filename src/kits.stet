@@ -1,10 +1,11 @@
 // Saves the kits: one folder for each cluster where the computation fits.
 import file_trees { TreeWriter }
+import sha256 { Sha256 }
 import system
 import ./computations { Computation }
 import ./core_maps
 import ./estimates { Outcome }
-import ./scripts
+import ./scripts { Seal }
 
 // The folder appears whole or not at all. It never replaces an earlier kit, since jobs that are
 // still waiting will read theirs when they start.
@@ -27,15 +28,27 @@ fn add_kit(edit tree: TreeWriter, computation: Computation, outcome: Outcome) {
   kit = outcome.cluster.name
   tree.add_folder(kit)
   tree.add_file("{kit}/estimate.txt", fill: add => add(estimates.estimate(computation, outcome)))
+  var map_hash = Sha256.new()
   tree.add_file("{kit}/core-map.tsv", fill: add => {
-    add(core_maps.heading(plan.allocation))
-    for rank in 0..plan.allocation.processes() { add(core_maps.row(plan.allocation, rank)) }
+    heading = core_maps.heading(plan.allocation)
+    map_hash.add(heading)
+    add(heading)
+    for rank in 0..plan.allocation.processes() {
+      row = core_maps.row(plan.allocation, rank)
+      map_hash.add(row)
+      add(row)
+    }
   })
 
+  seal = Seal(computation, outcome.cluster, plan, map_hash)
   add_script(edit tree, "{kit}/submit.sh", scripts.submit(computation, outcome.cluster, plan))
-  add_script(edit tree, "{kit}/process.sh", scripts.process(computation, outcome.cluster, plan))
+  add_script(
+    edit tree,
+    "{kit}/process.sh",
+    scripts.process(computation, outcome.cluster, plan, seal),
+  )
   for number in 1..=plan.chain.jobs {
-    script = scripts.job(computation, outcome.cluster, plan, number)
+    script = scripts.job(computation, outcome.cluster, plan, seal, number)
     add_script(edit tree, "{kit}/job-{number}.sh", script)
   }
 }

@@ -169,7 +169,7 @@ fn check_job(draw: Draw, loads: [Int], job: Int, steps_done: Int) -> (Int, Int) 
   script = kit_file("job-{job}.sh")
   lines = script.lines()
   arguments = lines[lines.size - 2].words().list()
-  (first, last) = (number(arguments[2]), number(arguments[3]))
+  (first, last) = (number(arguments[4]), number(arguments[5]))
   expect steps_done + 1 == first <= last <= draw.steps
   expect last == draw.steps or last % draw.interval() == 0
 

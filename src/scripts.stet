@@ -2,6 +2,8 @@
 //
 // The scripts' variables begin with jobkit_, because setting one that the researcher has exported
 // would change it for their program too.
+import codec
+import sha256 { Sha256 }
 import ./clusters { Cluster, Scheduler }
 import ./commands
 import ./computations { Computation }
@@ -9,6 +11,7 @@ import ./parts { Part }
 import ./plans { Plan }
 import ./schedulers
 
+const check_map: Str = embed "shell/check_map.sh"
 const find_hosts: Str = embed "shell/hosts.sh"
 const find_job_cores: Str = embed "shell/job_cores.sh"
 const find_row: Str = embed "shell/process.sh"
@@ -16,10 +19,30 @@ const look_up_places: Str = embed "shell/places.sh"
 const prepare_pinning: Str = embed "shell/pinning.sh"
 const read_profiles: Str = embed "shell/login.sh"
 const search_login_path: Str = embed "shell/login_path.sh"
+const start_process: Str = embed "shell/start.sh"
 const submit_jobs: Str = embed "shell/submit.sh"
 
+// What a kit's scripts know their own files by. The core map has to match its SHA-256. A script may
+// be edited by hand, so it only has to end with the kit's id, which shows that it's whole.
+pub type Seal { kit: Text, core_map: Text }
+
+// The id is a hash of the scripts, so the same kit always gets the same one.
+pub fn Seal.new(computation: Computation, cluster: Cluster, plan: Plan, core_map: Sha256) -> Seal {
+  blank = Seal { kit: "", core_map: codec.hex(core_map.digest()) }
+  var hash = Sha256.new()
+  hash.add(process(computation, cluster, plan, blank))
+  for number in 1..=plan.chain.jobs { hash.add(job(computation, cluster, plan, blank, number)) }
+  Seal { ..blank, kit: codec.hex(hash.digest()[..16]) }
+}
+
 // With -p, bash doesn't begin by reading the file in BASH_ENV, which could replace any variable.
-pub fn job(computation: Computation, cluster: Cluster, plan: Plan, number: Int) -> Text {
+pub fn job(
+  computation: Computation,
+  cluster: Cluster,
+  plan: Plan,
+  seal: Seal,
+  number: Int,
+) -> Text {
   scheduler = cluster.scheduler
   site = computation.site(cluster.name)
   steps = plan.chain.job(number)
@@ -31,12 +54,17 @@ pub fn job(computation: Computation, cluster: Cluster, plan: Plan, number: Int) 
   }
 
   launch = """
+    jobkit_kit={seal.kit}
+    jobkit_map=$JOBKIT_DIR/core-map.tsv
+    jobkit_map_sum={seal.core_map}
     jobkit_machines={plan.allocation.machines()}
     list_machines() \{ {schedulers.list_machines(scheduler)}; }
 
+    {check_map}
     {find_hosts}
+    {start_process}
     {schedulers.launcher(scheduler, plan.allocation.processes())} \\
-      sh "$JOBKIT_DIR/process.sh" {steps.first} {steps.last}{pass_cores}
+      sh -c "$jobkit_start" "$JOBKIT_DIR/process.sh" {steps.first} {steps.last}{pass_cores}
     """
   """
     #!/bin/bash -p
@@ -89,7 +117,7 @@ fn indented(script: Str) -> Text {
 
 // The command is kept here, and not in each job, so that no launcher can take one of its words,
 // such as `:`, for its own.
-pub fn process(computation: Computation, cluster: Cluster, plan: Plan) -> Text {
+pub fn process(computation: Computation, cluster: Cluster, plan: Plan, seal: Seal) -> Text {
   (operand, look_up): (Str, Text) = match plan.allocation {
     :whole(_) => ("", "")
     :part(_) => (" JOB_CORES", "{look_up_places}\n")
@@ -102,8 +130,15 @@ pub fn process(computation: Computation, cluster: Cluster, plan: Plan) -> Text {
     set -eu
     jobkit_rank={schedulers.rank(cluster.scheduler)}
     jobkit_threads={computation.threads_per_process}
-    {find_row}
+    jobkit_map_sum={seal.core_map}
+    {find_row}{check_map}if [ -z "$jobkit_cores" ]; then
+      echo "rank $jobkit_rank isn't in the core map" >&2
+      exit 1
+    fi
+
     {look_up}{prepare_pinning}exec taskset -c "$jobkit_cores" {commands.shell_line(computation.command)}
+    # You may edit the command above, but jobs need the next line.
+    # End of kit {seal.kit}
 
     """
 }

@@ -5,8 +5,11 @@ import ./plans
 import ./samples { aurora, aurora_json, boreas, ocean, ocean_json }
 import ./values { Line }
 
+const some_seal = Seal { kit: "KIT", core_map: "SUM" }
+
 fn job_script(computation: Computation, cluster: Cluster, number: Int) -> Text {
-  job(computation, cluster, plans.cheapest(computation, cluster) else panic("it fits"), number)
+  plan = plans.cheapest(computation, cluster) else panic("it fits")
+  job(computation, cluster, plan, some_seal, number)
 }
 
 const slurm_job: Str = embed "../fixtures/expected/slurm-job.txt"
@@ -91,7 +94,9 @@ test "what would override the plan is kept out both as a directive and as a vari
 
 test "a process ends by running the command on its cores" {
   plan = plans.cheapest(ocean(), aurora()) else panic("it fits")
-  expect process(ocean(), aurora(), plan).lines().last()
+  expect process(ocean(), aurora(), plan, some_seal)
+      .lines()
+      .last_where(line => not line.starts_with("#"))
     == `exec taskset -c "$jobkit_cores" ./ocean '--restore=state-'"$jobkit_restart_step".nc --stop-after "$jobkit_last_step"`
 }
 

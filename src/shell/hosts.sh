@@ -5,7 +5,7 @@ list_machines | awk -v machines="$jobkit_machines" '
   NR == FNR { if (!seen[$1]++) host[count++] = $1; next }
   FNR > 1 { print host[$2] }
   END { exit count != machines }
-' - "$JOBKIT_DIR/core-map.tsv" >| "$jobkit_hosts" || {
+' - "$jobkit_map" >| "$jobkit_hosts" || {
   echo "the job wasn't given the $jobkit_machines machines that its core map needs" >&2
   exit 1
 }
