@@ -4,7 +4,7 @@ import os
 import random
 import shutil
 
-from harness import CLUSTERS, HERE, example, install_fakes, run, submitted, write_kits
+from harness import CLUSTERS, HERE, example, install_fakes, run, submit, submitted, write_kits
 
 
 def place_kit(name, folder, **changes):
@@ -80,11 +80,43 @@ def check_every_route(name):
         check_submits(kits[1], [*shell, f"go-{name}"], kits[2])
 
 
+def check_mixed_kits(name):
+    """submit.sh stops at a job that's another kit's, cut short or lost, and can go on from there."""
+    kit = place_kit(name, HERE / f"mixed-{name}")
+    other = place_kit(name, HERE / f"other-{name}", steps_done=250)
+    draws = random.Random(name)
+    scripts = sorted(kit.glob("job-*.sh"))
+    texts = [script.read_text() for script in scripts]
+    for before, (script, own) in enumerate(zip(scripts, texts)):
+        cuts = [0, len(own) - 2, own.index("set -e"), draws.randrange(len(own) - 1)]
+        for text in [(other / script.name).read_text(), *(own[:cut] for cut in cuts), None]:
+            script.unlink()
+            if text is not None:
+                script.write_text(text)
+            result, jobs = submit(kit)
+            assert (result.returncode, [job.text for job in jobs]) == (1, texts[:before]), (script, result)
+            assert "kit has changed" in result.stderr, result
+
+        script.write_text(own)
+        assert run(["sh", "-c", result.stderr.partition("run: ")[2]]).returncode == 0
+        assert [job.text for job in submitted()] == texts
+
+    # A job may be edited by hand.
+    scripts[0].write_text(texts[0].replace("set -e", "set -ex"))
+    check_submits(kit, [kit / "submit.sh"], HERE)
+
+    # A hard link can't be followed back to its kit.
+    os.link(kit / "submit.sh", other / "hard.sh")
+    (HERE / "submitted").write_text("")
+    assert (run([other / "hard.sh"]).returncode, submitted()) == (1, [])
+
+
 def main():
     install_fakes()
     for name in CLUSTERS:
         check_every_route(name)
         check_linked_folder(name)
+        check_mixed_kits(name)
 
 
 main()
