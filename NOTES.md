@@ -27,6 +27,9 @@
 11. A researcher pays only for the steps that are left, and for each job's overhead and rounding.
 12. A `steps_done` of 0 gives the same estimates and kits as leaving it out.
 13. On Slurm, a login profile never replaces a variable that the job was submitted with.
+14. submit.sh submits only its own kit's jobs, and a job never runs another kit's command.
+15. A job uses the command and core map that it was written with, whole, or fails before the command
+    starts. Only an edit to the command by hand is let through.
 
 ## Other rules
 - Each cluster gets a kit for its own cheapest queue.
@@ -94,6 +97,11 @@
   they aren't on the job's. Nothing else is.
 - If the scheduler gives no id for a job, submit.sh stops, and prints the command that goes on from
   there. The job may have been queued anyway, so it says to cancel that first.
+- Two kits are the same if their scripts and core maps were written the same. So a waiting job also
+  fails if its kit is replaced by one for other steps, another account or other setup lines.
+- A job checks its kit after its setup lines, and each process does again as it starts.
+- submit.sh checks each job's script just before it submits it. If it stops there, the earlier jobs
+  stay in the queue, and it prints the command that goes on.
 - An empty folder that's given to `--out` is replaced, so it loses its group and any access list. It
   can't be `.` or a link. A run that's killed leaves .partial-tree-of-NAME beside it, until the next.
 - An unknown field is refused.

@@ -23,6 +23,12 @@ Copy a kit to a place that all of its cluster's machines can read, and run its s
 folder where the command should run. If job 3 fails, `submit.sh 3` submits it and the rest again.
 To keep the work that it saved, see [Going on after a job is killed](#going-on-after-a-job-is-killed).
 
+Leave the kit where it is until its jobs have run. If a job's process.sh or core map is missing,
+cut short or another kit's, the job fails before the command starts, and says that its kit has changed.
+submit.sh refuses a job script in the same way. You may write the same kit again, and edit the command
+in process.sh if you keep its `# End of kit` line, but the core map can't be edited. These checks use
+`sha256sum`, and submit.sh finds its kit with `readlink -f`, so it can be run through a link.
+
 jobkit exits with 1 if no queue on any cluster fits, 2 for bad input, and 3 if it can't write.
 
 ## Describing a computation

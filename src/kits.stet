@@ -41,7 +41,7 @@ fn add_kit(edit tree: TreeWriter, computation: Computation, outcome: Outcome) {
   })
 
   seal = Seal(computation, outcome.cluster, plan, map_hash)
-  add_script(edit tree, "{kit}/submit.sh", scripts.submit(computation, outcome.cluster, plan))
+  add_script(edit tree, "{kit}/submit.sh", scripts.submit(computation, outcome.cluster, plan, seal))
   add_script(
     edit tree,
     "{kit}/process.sh",

@@ -168,7 +168,7 @@ fn select(draw: Draw, loads: [Int], mib: Int) -> Text {
 fn check_job(draw: Draw, loads: [Int], job: Int, steps_done: Int) -> (Int, Int) {
   script = kit_file("job-{job}.sh")
   lines = script.lines()
-  arguments = lines[lines.size - 2].words().list()
+  arguments = lines[lines.size - 3].words().list()
   (first, last) = (number(arguments[4]), number(arguments[5]))
   expect steps_done + 1 == first <= last <= draw.steps
   expect last == draw.steps or last % draw.interval() == 0
@@ -182,7 +182,7 @@ fn check_job(draw: Draw, loads: [Int], job: Int, steps_done: Int) -> (Int, Int) 
   expect mib * 10 <= draw.groups * draw.group_tenths * 1024
 
   expect lines.has("  jobkit_machines={loads.size}")
-  launcher = lines[lines.size - 3]
+  launcher = lines[lines.size - 4]
   if draw.is_pbs {
     expect launcher.contains(" -n {draw.processes()} ")
     expect directives_of(script, "#PBS ") == [

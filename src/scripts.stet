@@ -30,6 +30,7 @@ pub type Seal { kit: Text, core_map: Text }
 pub fn Seal.new(computation: Computation, cluster: Cluster, plan: Plan, core_map: Sha256) -> Seal {
   blank = Seal { kit: "", core_map: codec.hex(core_map.digest()) }
   var hash = Sha256.new()
+  hash.add(submit(computation, cluster, plan, blank))
   hash.add(process(computation, cluster, plan, blank))
   for number in 1..=plan.chain.jobs { hash.add(job(computation, cluster, plan, blank, number)) }
   Seal { ..blank, kit: codec.hex(hash.digest()[..16]) }
@@ -79,6 +80,7 @@ pub fn job(
     # This is a subshell, so that its trap doesn't replace one that was set above.
     (
     {indented(launch)})
+    # End of kit {seal.kit}
 
     """
 }
@@ -143,7 +145,7 @@ pub fn process(computation: Computation, cluster: Cluster, plan: Plan, seal: Sea
     """
 }
 
-pub fn submit(computation: Computation, cluster: Cluster, plan: Plan) -> Text {
+pub fn submit(computation: Computation, cluster: Cluster, plan: Plan, seal: Seal) -> Text {
   has_account = computation.site(cluster.name).account is not none
   variables = schedulers.overriding_variables(cluster.scheduler, plan.queue, has_account)
   """
@@ -152,6 +154,7 @@ pub fn submit(computation: Computation, cluster: Cluster, plan: Plan) -> Text {
     # Submits the jobs so that each waits for the one before it to succeed. Run it from the folder
     # where the command should run. To go on after a job has failed, give that job's number.
     set -eu
+    jobkit_kit={seal.kit}
     jobkit_jobs={plan.chain.jobs}
     submit() \{
       {schedulers.submit(cluster.scheduler)}

@@ -66,9 +66,9 @@ test "a setup line reaches the job, unless it's a directive that the scheduler w
 
 test "the shell's default account is only overruled if the computation names one" {
   plan = plans.cheapest(ocean(), aurora()) else panic("it fits")
-  expect submit(ocean(), aurora(), plan).contains("SBATCH_ACCOUNT")
+  expect submit(ocean(), aurora(), plan, some_seal).contains("SBATCH_ACCOUNT")
   no_account = Computation { ..ocean(), clusters: Map() }
-  expect not submit(no_account, aurora(), plan).contains("SBATCH_ACCOUNT")
+  expect not submit(no_account, aurora(), plan, some_seal).contains("SBATCH_ACCOUNT")
 }
 
 // sbatch takes these variables for their options, so keeping out just one of a pair is no use.
@@ -103,7 +103,8 @@ test "a process ends by running the command on its cores" {
 // The variables that submit.sh clears, for a queue with these directives.
 fn cleared_for(directives: List<Line>) -> Set<Text> {
   cluster = Cluster { ..aurora(), queues: [Queue { ..aurora().queues[1], directives }] }
-  script = submit(ocean(), cluster, plans.cheapest(ocean(), cluster) else panic("it fits"))
+  plan = plans.cheapest(ocean(), cluster) else panic("it fits")
+  script = submit(ocean(), cluster, plan, some_seal)
   lines = script.lines().filter(line => line.starts_with("unset "))
   Set.of(lines.flat_map(line => line.words().map(name => Text(name))))
 }

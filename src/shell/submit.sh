@@ -3,6 +3,10 @@ jobkit_self=$(readlink -f -- "${BASH_SOURCE-$0}")
 export JOBKIT_DIR="${jobkit_self%/*}"
 
 quoted() { printf "'%s'" "$(printf '%s\n' "$1" | sed "s/'/'\\\\''/g")"; }
+stop() {
+  printf '%s\n' "$1" "To go on, run: $(quoted "$0") $jobkit_number $jobkit_previous" >&2
+  exit 1
+}
 
 jobkit_number=${1-1}
 jobkit_previous=${2-}
@@ -13,11 +17,14 @@ if ! { [ $# -le 2 ] && [ "$jobkit_number" -ge 1 ] && [ "$jobkit_number" -le "$jo
 fi
 
 while [ "$jobkit_number" -le "$jobkit_jobs" ]; do
+  jobkit_job=$JOBKIT_DIR/job-$jobkit_number.sh
+  if ! grep -qx "# End of kit $jobkit_kit" "$jobkit_job"; then
+    stop "the kit has changed: $jobkit_job is missing, cut short or not its own. Put it back first."
+  fi
+
   # Without an id, the next job would have nothing to wait for.
-  if ! jobkit_id=$(submit "$JOBKIT_DIR/job-$jobkit_number.sh" "$jobkit_previous") || [ -z "$jobkit_id" ]; then
-    printf '%s\n' "job $jobkit_number may not have been submitted. If it's in the queue, cancel it." \
-      "To go on, run: $(quoted "$0") $jobkit_number $jobkit_previous" >&2
-    exit 1
+  if ! jobkit_id=$(submit "$jobkit_job" "$jobkit_previous") || [ -z "$jobkit_id" ]; then
+    stop "job $jobkit_number may not have been submitted. If it's in the queue, cancel it."
   fi
 
   jobkit_previous=${jobkit_id%%;*}  # Slurm may add ";cluster".
