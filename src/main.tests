@@ -225,6 +225,60 @@ test "a command that's told how far to run, but not from where, is refused" with
   })
 }
 
+test "a placeholder that lacks a brace is refused" with scenarios {
+  word = each(`--from={first_step`, `--from=first_step}`, `{"from":{Restart_Step,"to":{last_step}}`)
+  cluster = rome_json.replace("slurm", each("slurm", "pbs"))
+  with_tool(() => {
+    names = `{first_step}, {last_step}, {step_count} and {restart_step}`
+    expect run_on(chained(json.encode([Text("./p"), word, `--to={last_step}`])), cluster)
+      == refused(
+        "computation: \"command[1]\": the placeholders are {names}, with no $, format or sum"
+      )
+    expect read_file("kits/rome/submit.sh") is none
+  })
+}
+
+// A cluster with these directives in its queues.
+fn two_queues(name: Str, scheduler: Str, day: Str = "", week: Str = "") -> Text {
+  """
+    \{"name": "{name}", "scheduler": "{scheduler}", "charge_unit": "SU",
+    "machines": \{"n": \{"count": 10, "memory_groups": 2, "cores_per_group": 8, "gib_per_group": 32}},
+    "queues": [
+      \{"name": "day", "machine": "n", "time_limit_hours": 24, "price_per_core_hour": 1, "directives": [{day}]},
+      \{"name": "week", "machine": "n", "time_limit_hours": 168, "price_per_core_hour": 2, "directives": [{week}]}]}
+    """
+}
+
+fn sixteen_processes(command: Str) -> Text {
+  chained(command).replace("32", "16").replace("3.9", "1")
+}
+
+test "a placeholder's name beside a whole one, and a lone brace, are accepted" with scenarios {
+  command = `["./p", "--first_step={first_step}", "run={last_step:{last_step}}", "{"]`
+  estimate = """
+    queue day, for up to 192.00 SU
+      Machines  1 of kind n, each with 16 processes of 1 thread
+      Cores     16 in use, of the 16 that are charged for
+      Memory    16384 MiB of each machine's 65536
+      Steps     71 to 100
+      Time      12h00m in 1 job
+      Charge    192.00 core-hours at 1 SU
+      Account   your default
+
+      day   192.00 SU  1 machine, 1 job
+      week  384.00 SU  1 machine, 1 job
+
+    """
+  with_tool(() => {
+    write_file("flow", sixteen_processes(command).replace(`"hours"`, `"steps_done": 70, "hours"`))
+    write_file("rome", two_queues("rome", "slurm"))
+    write_file("oslo", two_queues("oslo", "pbs"))
+    expect run_command("flow rome oslo --out kits") == CommandResult {
+      stdout: "rome: {estimate}\noslo: {estimate}\nThe cheapest cluster is rome.\n",
+    }
+  })
+}
+
 fn with_clusters(computation: Str, entries: Str) -> Text {
   computation.replace(`"hours"`, "\"clusters\": \{{entries}}, \"hours\"")
 }
