@@ -41,3 +41,36 @@ test "a program's own braces are left alone" {
     )
   )
 }
+
+table Side | text: Str {
+  bare     | ""
+  opening  | "\{"
+  closing  | "}"
+}
+
+data Piece { left: Side, name: Placeholder?, is_in_capitals: Bool, right: Side }
+
+fn Piece.written(self) -> Text {
+  name = @name?.name else "x"
+  "{@left.text}{if @is_in_capitals { name.upper_ascii() } else { name }}{@right.text}"
+}
+
+// The quotation marks keep one piece's brace from making a near miss with another's.
+test "a word is refused if its braces don't add up, and a name has one on just one side" (
+  pieces: List<Piece>,
+) {
+  word = pieces.map(piece => piece.written()).join(`"`)
+  named = pieces.filter(piece => piece.name is not none)
+  lacks_brace = word.count("\{") != word.count("}")
+    and named.any(piece => (piece.left == :bare) != (piece.right == :bare))
+  has_capitals =
+    named.any(piece => piece.is_in_capitals and (piece.left, piece.right) == (:opening, :closing))
+  expect (Word.of(word) is none) == (lacks_brace or has_capitals)
+}
+
+test "losing either of a placeholder's braces is noticed" (before: Text, after: Text) {
+  name = each(Placeholder.all).name
+  damaged = each("\{{name}", "{name}}")
+  word = without_braces_or_quotes(before) + damaged + without_braces_or_quotes(after)
+  expect Word.of(each("", `{last_step},`, `--first_step={}.`) + word) is none
+}
