@@ -108,6 +108,8 @@
 - A placeholder is refused when `steps` isn't given. So is a near miss: a plain name that mentions a
   step, as in `{steps}`, or a placeholder with anything added, as in `{last_step:06d}` or
   `${last_step}`. Braces that hold a quotation mark, as JSON's do, are the program's own.
+- A word is also a near miss if its numbers of `{` and `}` differ, and it has a placeholder's name, in
+  capitals or not, with either brace directly on just one side, as in `--from={first_step`.
 - Names hold only ASCII letters, digits, `.`, `_` and `-`, and start with a letter or a digit. Two
   clusters' names have to differ in more than case.
 - To keep the arithmetic exact, counts, GiB and prices go up to a billion, hours and overhead minutes

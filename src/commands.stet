@@ -14,11 +14,28 @@ fn Placeholder.written(self) -> Text { "\{{@name}}" }
 fn has_misspelled_placeholder(word: Str) -> Bool {
   // A dollar sign would stay in front of the number, where a shell would take $20 for $2 and a 0.
   if Placeholder.all.any(each => word.contains("${each.written()}")) { return true }
+  if lacks_brace(word) { return true }
   word.split('{').list()[1..].any(part => {
     (inside, rest) = part.cut('}')
     rest is not none and is_meant_for_us(inside) and Placeholder.from_name(inside) is none
   })
 }
+
+// If the braces add up, a name that's beside one may be the program's own key, as in
+// `{last_step:{last_step}}`.
+fn lacks_brace(word: Str) -> Bool {
+  if word.count("\{") == word.count("}") { return false }
+  text = word.lower_ascii()
+  for at in 0..text.size {
+    placeholder =
+      Placeholder.all.first_where(each => text.bytes[at..].starts_with(each.name)) else continue
+    if is_brace(text.get(at - 1)) != is_brace(text.get(at + placeholder.name.size)) { return true }
+  }
+
+  false
+}
+
+fn is_brace(byte: u8?) -> Bool { byte is some('{' | '}') }
 
 // Other braces belong to the program, and so do those with quotation marks, as in JSON. But a plain
 // name that mentions a step was surely meant for us, and so was one of ours with a format or a sum.
