@@ -279,6 +279,47 @@ test "a placeholder's name beside a whole one, and a lone brace, are accepted" w
   })
 }
 
+fn prefix_refused(file: Str, queue: Str, prefix: Str) -> CommandResult {
+  refused("{file}: queue {queue}'s directives can't begin with {prefix}. Leave that out")
+}
+
+test "a directive that keeps its prefix is refused, in any queue" with scenarios {
+  with_tool(() => {
+    write_file("flow", sixteen_processes(`["./p", "{restart_step}", "{last_step}"]`))
+    write_file("rome", two_queues("rome", "slurm", week: `"#SBATCH --qos=long"`))
+    expect run_command("flow rome --out kits") == prefix_refused("rome", "week", "#SBATCH")
+    write_file("oslo", two_queues("oslo", "pbs", day: `"-m abe", "  #PBS -l scratch=1gb"`))
+    expect run_command("flow oslo --out kits") == prefix_refused("oslo", "day", "#PBS")
+
+    write_file("rome", two_queues("rome", "slurm"))
+    write_file("oslo", two_queues("oslo", "pbs", day: `"#SBATCH --qos=long"`))
+    expect run_command("flow rome oslo --out kits") == prefix_refused("oslo", "day", "#SBATCH")
+    expect read_file("kits/rome/submit.sh") is none
+  })
+}
+
+test "a prefix later in a directive is passed on" with scenarios {
+  with_tool(() => {
+    cluster = two_queues("rome", "slurm", day: `"--comment=#SBATCH"`, week: `"--qos=long"`)
+    expect run_on(sixteen_processes(`["./p", "{restart_step}", "{last_step}"]`), cluster)
+      == CommandResult {
+        stdout: """
+          rome: queue day, for up to 640.00 SU
+            Machines  1 of kind n, each with 16 processes of 1 thread
+            Cores     16 in use, of the 16 that are charged for
+            Memory    16384 MiB of each machine's 65536
+            Time      40h00m in 2 jobs
+            Charge    640.00 core-hours at 1 SU
+            Account   your default
+
+            day    640.00 SU  1 machine, 2 jobs
+            week  1280.00 SU  1 machine, 1 job
+
+          """,
+      }
+  })
+}
+
 fn with_clusters(computation: Str, entries: Str) -> Text {
   computation.replace(`"hours"`, "\"clusters\": \{{entries}}, \"hours\"")
 }
