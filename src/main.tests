@@ -298,6 +298,25 @@ test "a directive that keeps its prefix is refused, in any queue" with scenarios
   })
 }
 
+test "a directive reaches the job with one prefix, or is refused" (
+  indent_is_tab: List<Bool>,
+  is_pbs: Bool,
+  has_space: Bool,
+) with scenarios {
+  (start, is_prefix) = each(("#SBATCH", true), ("#PBS", true), ("", false), ("--x=#PBS", false))
+  indent = indent_is_tab.map(is_tab => if is_tab { "\t" } else { " " }).join("")
+  directive = "{indent}{start}{if has_space { " " } else { "" }}--nice=1"
+  (scheduler, prefix): (Str, Str) = if is_pbs { ("pbs", "#PBS") } else { ("slurm", "#SBATCH") }
+  with_tool(() => {
+    cluster = two_queues("rome", scheduler, day: json.encode(directive))
+    result = run_on(sixteen_processes(`["./p", "{last_step}"]`), cluster)
+    match read_file("kits/rome/job-1.sh") {
+      some(job) => expect not is_prefix and job.contains("\n{prefix} {directive}\n")
+      none => expect is_prefix and result == prefix_refused("cluster", "day", start)
+    }
+  })
+}
+
 test "a prefix later in a directive is passed on" with scenarios {
   with_tool(() => {
     cluster = two_queues("rome", "slurm", day: `"--comment=#SBATCH"`, week: `"--qos=long"`)
