@@ -124,6 +124,7 @@ machines, processes, memory or time, or how it's started, restarted or chained.
 
 In either kind of description, a `setup` line is refused if it begins with `#SBATCH` or `#PBS` after
 any blanks. The scheduler wouldn't read it there, so such options belong in a queue's `directives`.
+Leave the prefix out there, since jobkit adds it. A directive that begins with either is refused too.
 
 ## Sharing a machine
     out/jobkit examples/tides.json examples/aurora.json

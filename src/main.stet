@@ -12,6 +12,7 @@ import ./estimates { Outcome }
 import ./kits
 import ./overrides
 import ./plans
+import ./values
 
 type Files = List<cli.File> where it.size > 0
 
@@ -34,9 +35,15 @@ fn read_description<T: Json + Owned>(file: cli.File) -> T {
   json.decode_strict<T>(contents) catch e { fail Failure.bad_input("{file.text()}: {e}") }
 }
 
-fn refuse_overrides(file: cli.File, cluster: Cluster) {
+fn check_directives(file: cli.File, cluster: Cluster) {
   for queue in cluster.queues {
     for directive in queue.directives {
+      // Each is written after a prefix, and a second one would make it a comment.
+      if values.directive_prefix(directive) is some(prefix) {
+        problem = "queue {queue.name}'s directives can't begin with {prefix}. Leave that out"
+        fail Failure.bad_input("{file.text()}: {problem}")
+      }
+
       option = overrides.first_in(cluster.scheduler, directive) else continue
       problem = "queue {queue.name}'s directives can't have {option}, which would override the plan"
       fail Failure.bad_input("{file.text()}: {problem}")
@@ -48,7 +55,7 @@ fn read_clusters(files: [cli.File]) -> List<Cluster> {
   var all = List<Cluster>()
   for file in files {
     cluster = read_description<Cluster>(file)
-    refuse_overrides(file, cluster)
+    check_directives(file, cluster)
 
     // A kit's folder is named after its cluster, and some disks ignore case.
     if all.any(earlier => earlier.name.equals_no_case_ascii(cluster.name)) {

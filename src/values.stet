@@ -22,7 +22,7 @@ pub type Line = Text
 
 // Setup lines come after a job's first command, where a scheduler no longer reads directives.
 pub type SetupLine = Line
-  where not is_directive(it),
+  where directive_prefix(it) is none,
     "can't begin with #SBATCH or #PBS. Such options belong in a queue's directives"
 
 fn is_name(text: Str) -> Bool {
@@ -31,9 +31,9 @@ fn is_name(text: Str) -> Bool {
     and text.bytes.all(byte => byte.is_letter() or byte.is_digit() or byte is '.' | '_' | '-')
 }
 
-fn is_directive(line: Str) -> Bool {
-  text = line.trim_start()
-  text.starts_with("#SBATCH") or text.starts_with("#PBS")
+// Returns the scheduler's prefix that a line begins with, after any blanks.
+pub fn directive_prefix(line: Str) -> Str? {
+  ["#SBATCH", "#PBS"].first_where(prefix => line.trim_start().starts_with(prefix))
 }
 
 expect is_name("a") and is_name("7-day_v1.2")
