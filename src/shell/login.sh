@@ -1,9 +1,9 @@
 # Take what the login profiles set up, such as `module`, but not the variables in $jobkit_kept or
 # bash's own. Another shell reads them and prints its state, so they can't end or replace this one.
 jobkit_kept="$jobkit_kept JOBKIT_DIR BASH BASHOPTS BASHPID BASH_ALIASES BASH_ARGC BASH_ARGV BASH_ARGV0
-  BASH_CMDS BASH_COMMAND BASH_EXECUTION_STRING BASH_LINENO BASH_MONOSECONDS BASH_SOURCE BASH_SUBSHELL
-  BASH_VERSINFO DIRSTACK EPOCHREALTIME EPOCHSECONDS EUID FUNCNAME GROUPS HISTCMD IFS LINENO PIPESTATUS
-  PPID PWD RANDOM SECONDS SHELLOPTS SHLVL SRANDOM UID _"
+  BASH_CMDS BASH_COMMAND BASH_EXECUTION_STRING BASH_LINENO BASH_MONOSECONDS BASH_REMATCH BASH_SOURCE
+  BASH_SUBSHELL BASH_VERSINFO DIRSTACK EPOCHREALTIME EPOCHSECONDS EUID FUNCNAME GROUPS HISTCMD IFS LINENO
+  PIPESTATUS PPID PWD RANDOM SECONDS SHELLOPTS SHLVL SRANDOM UID _"
 
 # Prints a script that repeats its state, but for the variables in $1. Any in $2 may have been unset.
 jobkit_print_state() {
