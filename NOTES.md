@@ -1,10 +1,8 @@
 # Notes
 
 ## Open questions
-- Should a `steps_done` that isn't a multiple of `checkpoint_every` be refused? The ticket doesn't
-  call it bad input, and a finished run may have ended between checkpoints, so it's accepted. Job 1
-  restores that very step, and jobs still break only at multiples (rule 4). But if the program never
-  saved that step, job 1 has nothing to restore, and jobkit can't tell.
+- Should `{first_step{` and `}first_step}` be refused? A name counts as lacking a brace if it has one
+  "on just one side". These have one on each, so they're accepted, and passed on as they are.
 
 ## Rules that must always hold
 1. No core is given to two threads, and every thread gets a core that exists. A command never starts
@@ -29,7 +27,7 @@
 13. On Slurm, a login profile never replaces a variable that the job was submitted with.
 14. submit.sh submits only its own kit's jobs, and a job never runs another kit's command.
 15. A job uses the command and core map that it was written with, whole, or fails before the command
-    starts. Only an edit to the command by hand is let through.
+    starts. An edit to process.sh by hand is the only exception.
 
 ## Other rules
 - Each cluster gets a kit for its own cheapest queue.

@@ -181,9 +181,9 @@ groups of 32 cores, though one has cores enough. Runs of about 2^63 core-minutes
 
 The proofs start once the descriptions have been read, and stop at the plan. These are only tested:
 - Reading the descriptions, with the rules for commands, `clusters` entries and `setup` lines, and
-  refusing directives that would override the plan. The options that are refused come from a list, so
-  **one that isn't listed, such as a site's own, is passed on unchecked**. What a `setup` line does
-  isn't checked either.
+  refusing directives that keep their prefix or would override the plan. The options that are refused
+  come from a list, so **one that isn't listed, such as a site's own, is passed on unchecked**. What a
+  `setup` line does isn't checked either.
 - How ties are broken, which cluster is the cheapest, and the reasons that queues don't fit.
 - That a `steps_done` of 0 gives the same estimate and kit as leaving it out.
 - Turning a plan into scripts, a core map and an estimate. Kits are written for generated
@@ -193,6 +193,12 @@ The proofs start once the descriptions have been read, and stop at the plan. The
   that they're told to, and run with the rank variables of Slurm, Open MPI, MPICH and PMIx, and with
   setup lines that set traps, shell options and variables. The scripts **haven't been tried on a real
   cluster**, and rely on `srun` or `mpiexec` to follow a host file.
+- That submit.sh submits only its own kit's jobs, by drawn routes through links, and with job scripts
+  swapped or cut short.
+- That a job runs only its own command and core map, with its kit replaced, cut short or deleted while
+  it waits, during its setup lines, and between the starts of its processes.
+- That a job's variables are as described above, with drawn login profiles, and that a profile can't
+  make it succeed without running the command.
 - That a running process keeps to its cores, with one for each thread, and doesn't start if any is
   missing. That's tried with the real `taskset` and GNU OpenMP, where those are installed, but not
   with cores that a scheduler has reserved. The system decides which thread runs on which of the
@@ -202,8 +208,9 @@ The proofs start once the descriptions have been read, and stop at the plan. The
   fake one for larger machines. A job can't tell whether the scheduler gave its cores to another too.
 - That kits are written whole or not at all, even after a kill or a power cut, and replace nothing.
 
-These are checked when a job runs: that it was given as many machines as its core map needs, that
-each process has a rank that's in the map, and that it can have every core in that rank's row. A
-part's job also checks that it has enough cores, and that it doesn't have all of the machine's unless
-it's charged for them. If a check fails, so does the job. Nothing checks that a process was started on
-the right machine, or that a part's cores are its alone.
+These are checked when a job runs: that its core map is unchanged, that process.sh has its kit's last
+line, that it was given as many machines as its core map needs, that each process has a rank that's in
+the map, and that it can have every core in that rank's row. A part's job also checks that it has
+enough cores, and that it doesn't have all of the machine's unless it's charged for them. If a check
+fails, so does the job. Nothing checks that a process was started on the right machine, that a part's
+cores are its alone, or what was edited in a script by hand.
