@@ -1,40 +1,22 @@
-// Runs the real main on computations that an earlier run has begun.
-import server/scenarios { CommandResult, read_file, run_command, write_file }
-import ./main
+// Computations that an earlier run has begun.
+import server/scenarios { CommandResult, read_file }
+import ./descriptions { Computation, Queue, cluster, day, sixteen_cores }
+import ./harness { refused, run_on, with_tool }
 
-const long_run = `"hours": 100, "steps": 1000, "checkpoint_every": 50, "overhead_minutes": 10`
-
-fn flow(run: Str, steps_done: Int, processes: Int = 16) -> Text {
-  """
-    \{"name": "flow", "command": ["./p", "\{restart_step}", "\{last_step}"],
-    "processes": {processes}, "gib_per_process": 1, {run}, "steps_done": {steps_done}}
-    """
+const long_run = Computation {
+  command: ["./p", `{restart_step}`, `{last_step}`],
+  processes: 16,
+  gib_per_process: 1,
+  hours: 100,
+  steps: 1000,
+  checkpoint_every: 50,
+  overhead_minutes: 10,
 }
 
-fn queue(name: Str, hours: Int, price: Str, fields: Str = "") -> Text {
-  """
-    \{"name": "{name}", "machine": "n", "time_limit_hours": {hours},
-    "price_per_core_hour": {price}{fields}}
-    """
-}
+// Its last checkpoint is 100 steps before its end.
+const uneven_run = Computation { ..long_run, hours: 110, steps: 1100, checkpoint_every: 250 }
 
-fn day() -> Text { queue("day", 24, "1") }
-
-fn write_cluster(name: Str, scheduler: Str, queues: [Text]) {
-  description = """
-    \{"name": "{name}", "scheduler": "{scheduler}", "charge_unit": "SU", "machines": \{"n":
-    \{"count": 10, "memory_groups": 2, "cores_per_group": 8, "gib_per_group": 32}},
-    "queues": [{queues.join(", ")}]}
-    """
-  write_file(name, description)
-}
-
-fn run_on(computation: Str, arguments: Str) -> CommandResult {
-  write_file("flow", computation)
-  run_command("flow {arguments}")
-}
-
-fn with_tool(scene: fn()) { scenarios.run(main.main, autostart: false, scene) }
+const rome = cluster("rome", "slurm", sixteen_cores, [day])
 
 test "a quarter of the steps take a quarter of the hours, in jobs numbered from 1" with scenarios {
   expected = CommandResult {
@@ -54,8 +36,7 @@ test "a quarter of the steps take a quarter of the hours, in jobs numbered from 
   }
 
   with_tool(() => {
-    write_cluster("rome", "slurm", [day()])
-    expect run_on(flow(long_run, 750), "rome --out kits") == expected
+    expect run_on(Computation { ..long_run, steps_done: 750 }, [rome], out: "kits") == expected
     expect read_file("kits/rome/estimate.txt") == expected.stdout
     expect read_file("kits/rome/job-1.sh") is some(first) and first.contains(`process.sh" 751 950`)
     expect read_file("kits/rome/job-2.sh") is some(last) and last.contains(`process.sh" 951 1000`)
@@ -95,17 +76,25 @@ test "a queue that can't take the whole run may take the rest" with scenarios {
       """,
   }
 
+  once = Queue { name: "once", time_limit_hours: 12, price_per_core_hour: 0.5, max_jobs: 1 }
+  short = Queue { name: "short", time_limit_hours: 6, price_per_core_hour: 0.25, max_jobs: 1 }
+  chained = Queue { name: "short", time_limit_hours: 6, price_per_core_hour: 0.6 }
+  clusters = [
+    cluster("rome", "slurm", sixteen_cores, [day, once, short]),
+    cluster("oslo", "pbs", sixteen_cores, [chained]),
+  ]
   with_tool(() => {
-    one_job = `, "max_jobs": 1`
-    queues = [day(), queue("once", 12, "0.5", one_job), queue("short", 6, "0.25", one_job)]
-    write_cluster("rome", "slurm", queues)
-    write_cluster("oslo", "pbs", [queue("short", 6, "0.6")])
-    expect run_on(flow(long_run, 900), "rome oslo --out kits") == expected
+    expect run_on(Computation { ..long_run, steps_done: 900 }, clusters, out: "kits") == expected
   })
 }
 
 test "with less than an interval left, a queue only needs the time for that" with scenarios {
-  run = `"hours": 110, "steps": 1100, "checkpoint_every": 250, "overhead_minutes": 10`
+  rest = Computation { ..uneven_run, steps_done: 1000 }
+  queues = [
+    Queue { name: "short", time_limit_hours: 6, price_per_core_hour: 0.25 },
+    Queue { name: "half", time_limit_hours: 12, price_per_core_hour: 0.5 },
+    day,
+  ]
   expected = CommandResult {
     stdout: """
       rome: queue half, for up to 81.34 SU
@@ -125,18 +114,17 @@ test "with less than an interval left, a queue only needs the time for that" wit
   }
 
   with_tool(() => {
-    write_cluster("rome", "slurm", [queue("short", 6, "0.25"), queue("half", 12, "0.5"), day()])
-    expect run_on(flow(run, 1000), "rome") == expected
+    expect run_on(rest, [cluster("rome", "slurm", sixteen_cores, queues)]) == expected
   })
 }
 
 test "between checkpoints, a queue is told the time for the longest stretch left" with scenarios {
-  run = `"hours": 110, "steps": 1100, "checkpoint_every": 250`
   (steps_done, needed) = each((740, "25h00m"), (800, "20h00m"), (990, "10h00m"), (1030, "7h00m"))
+  rest = Computation { ..uneven_run, steps_done, overhead_minutes: none }
+  short = Queue { name: "short", time_limit_hours: 6 }
   with_tool(() => {
-    write_cluster("rome", "slurm", [queue("short", 6, "1")])
     why = "needs {needed} to reach a checkpoint, and the limit is 6h00m"
-    expect run_on(flow(run, steps_done), "rome") == CommandResult {
+    expect run_on(rest, [cluster("rome", "slurm", sixteen_cores, [short])]) == CommandResult {
       exit_code: 1,
       stdout: "rome: no queue fits\n  short  no fit  {why}\n",
       stderr: "jobkit: no queue on any cluster fits the computation\n",
@@ -145,7 +133,17 @@ test "between checkpoints, a queue is told the time for the longest stretch left
 }
 
 test "one step that's left is given twice, with no commas" with scenarios {
-  run = `"hours": 1000, "steps": 20001, "checkpoint_every": 1000`
+  rest = Computation {
+    ..long_run,
+    processes: 2,
+    hours: 1000,
+    steps: 20_001,
+    steps_done: 20_000,
+    checkpoint_every: 1000,
+    overhead_minutes: none,
+  }
+
+  small = Queue { name: "small", price_per_core_hour: 1.5, shared: true }
   expected = CommandResult {
     stdout: """
       oslo: queue small, for up to 0.15 SU
@@ -164,13 +162,12 @@ test "one step that's left is given twice, with no commas" with scenarios {
   }
 
   with_tool(() => {
-    write_cluster("oslo", "pbs", [day(), queue("small", 24, "1.5", `, "shared": true`)])
-    expect run_on(flow(run, 20_000, processes: 2), "oslo") == expected
+    expect run_on(rest, [cluster("oslo", "pbs", sixteen_cores, [day, small])]) == expected
   })
 }
 
 test "with no steps done, a run needs no steps and has no line for them" with scenarios {
-  plain = flow(`"hours": 10`, 0).replace(`, "{restart_step}", "{last_step}"`, "")
+  plain = Computation { processes: 16, gib_per_process: 1, hours: 10, steps_done: 0 }
   expected = CommandResult {
     stdout: """
       rome: queue day, for up to 160.00 SU
@@ -186,17 +183,14 @@ test "with no steps done, a run needs no steps and has no line for them" with sc
       """,
   }
 
-  with_tool(() => {
-    write_cluster("rome", "slurm", [day()])
-    expect run_on(plain, "rome") == expected
-  })
+  with_tool(() => { expect run_on(plain, [rome]) == expected })
 }
 
 test "a steps_done of 0 gives the same kit as none" with scenarios {
+  either = cluster("rome", each("slurm", "pbs"), sixteen_cores, [day])
   with_tool(() => {
-    write_cluster("rome", each("slurm", "pbs"), [day()])
-    left_out = flow(long_run, 0).replace(`, "steps_done": 0`, "")
-    expect run_on(flow(long_run, 0), "rome --out zero") == run_on(left_out, "rome --out none")
+    expect run_on(Computation { ..long_run, steps_done: 0 }, [either], out: "zero")
+      == run_on(long_run, [either], out: "none")
     jobs = List.filled_by(5, index => "job-{index + 1}.sh")
     for name in jobs + ["submit.sh", "process.sh", "core-map.tsv", "estimate.txt"] {
       expect read_file("zero/rome/{name}") is some(text) and read_file("none/rome/{name}") == text
@@ -205,14 +199,16 @@ test "a steps_done of 0 gives the same kit as none" with scenarios {
 }
 
 test "a bad steps_done is refused by name" with scenarios {
-  no_checkpoints = `"hours": 10, "steps": 1000, "overhead_minutes": 10`
   (bad, why) = each(
-    (flow(long_run, 1000), "steps_done has to be below steps, or no step is left to run"),
-    (flow(no_checkpoints, 500), "steps_done needs checkpoint_every"),
-    (flow(long_run, -50), `"steps_done": must be at least 0`),
+    (
+      Computation { ..long_run, steps_done: 1000 },
+      "steps_done has to be below steps, or no step is left to run",
+    ),
+    (
+      Computation { ..long_run, hours: 10, steps_done: 500, checkpoint_every: none },
+      "steps_done needs checkpoint_every",
+    ),
+    (Computation { ..long_run, steps_done: -50 }, `"steps_done": must be at least 0`),
   )
-  with_tool(() => {
-    write_cluster("rome", "slurm", [day()])
-    expect run_on(bad, "rome") == CommandResult { exit_code: 2, stderr: "jobkit: flow: {why}\n" }
-  })
+  with_tool(() => { expect run_on(bad, [rome]) == refused("flow.json: {why}") })
 }

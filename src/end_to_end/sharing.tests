@@ -1,53 +1,23 @@
-// Runs the real main on clusters that have shared queues.
-import server/scenarios { CommandResult, read_file, run_command }
-import ./main
+// Clusters that have shared queues.
+import server/scenarios { CommandResult, read_file }
+import ./descriptions { Computation, Machine, Queue, cluster, day }
+import ./harness { refused, run_on, with_tool }
 
-fn flow(processes: Int, threads: Int, gib: Str, rest: Str = `"hours": 10`) -> Text {
-  """
-    \{"name": "flow", "command": ["./p"], "processes": {processes},
-    "threads_per_process": {threads}, "gib_per_process": {gib}, {rest}}
-    """
+// It has 128 cores and 240 GiB.
+const large = Machine { memory_groups: 8, cores_per_group: 16, gib_per_group: 30 }
+
+const one_process = Computation {
+  processes: 1,
+  threads_per_process: 1,
+  gib_per_process: 1,
+  hours: 10,
 }
-
-fn queue(name: Str, fields: Str, price: Str = "1", hours: Int = 24) -> Text {
-  """
-    \{"name": "{name}", "machine": "n", "time_limit_hours": {hours},
-    "price_per_core_hour": {price}{fields}}
-    """
-}
-
-fn shared_queue(name: Str, fields: Str = "", price: Str = "1", hours: Int = 24) -> Text {
-  queue(name, `, "shared": true` + fields, price, hours)
-}
-
-fn cluster(name: Str, queues: [Text], groups: Int = 8, gib: Str = "30") -> Text {
-  """
-    \{"name": "{name}", "scheduler": "slurm", "charge_unit": "SU", "machines": \{"n":
-    \{"count": 10, "memory_groups": {groups}, "cores_per_group": 16, "gib_per_group": {gib}}},
-    "queues": [{queues.join(", ")}]}
-    """
-}
-
-fn run_on(
-  computation: Str,
-  rome: Str,
-  milan: Str? = none,
-  options: Str = " --out kits",
-) -> CommandResult {
-  scenarios.write_file("flow", computation)
-  scenarios.write_file("rome", rome)
-  second = milan else return run_command("flow rome{options}")
-  scenarios.write_file("milan", second)
-  run_command("flow rome milan{options}")
-}
-
-fn with_tool(scene: fn()) { scenarios.run(main.main, autostart: false, scene) }
 
 test "one process is charged for one core, or for its queue's multiple" with scenarios {
-  rome = cluster("rome", [
-    queue("day", ""),
-    shared_queue("small", price: "1.5"),
-    shared_queue("eighths", `, "core_multiple": 16`),
+  rome = cluster("rome", "slurm", large, [
+    day,
+    Queue { name: "small", shared: true, price_per_core_hour: 1.5 },
+    Queue { name: "eighths", shared: true, core_multiple: 16 },
   ])
   expected = CommandResult {
     stdout: """
@@ -66,12 +36,15 @@ test "one process is charged for one core, or for its queue's multiple" with sce
       """,
   }
 
-  with_tool(() => { expect run_on(flow(1, 1, "1"), rome) == expected })
+  with_tool(() => { expect run_on(one_process, [rome], out: "kits") == expected })
 }
 
 test "memory's share of the cores is taken from the GiB as they're written" with scenarios {
-  rome = cluster("rome", [shared_queue("small")], groups: 2, gib: "62.399")
-  milan = cluster("milan", [shared_queue("small")], groups: 2, gib: "62.4").replace("slurm", "pbs")
+  flow = Computation { ..one_process, processes: 2, gib_per_process: 7.8 }
+  small = Queue { name: "small", shared: true }
+  machine = Machine { memory_groups: 2, cores_per_group: 16, gib_per_group: 62.4 }
+  rome = cluster("rome", "slurm", Machine { ..machine, gib_per_group: 62.399 }, [small])
+  milan = cluster("milan", "pbs", machine, [small])
   expected = CommandResult {
     stdout: """
       rome: queue small, for up to 50.00 SU
@@ -99,16 +72,17 @@ test "memory's share of the cores is taken from the GiB as they're written" with
       """,
   }
 
-  with_tool(() => { expect run_on(flow(2, 1, "7.8"), rome, milan) == expected })
+  with_tool(() => { expect run_on(flow, [rome, milan], out: "kits") == expected })
 }
 
 test "memory groups don't limit a part" with scenarios {
-  rome = cluster("rome", [
-    queue("day", ""),
-    shared_queue("any"),
-    shared_queue("half", `, "max_cores": 64`),
-    shared_queue("coarse", `, "core_multiple": 48`),
-    shared_queue("exact", `, "max_cores": 120, "max_machines": 1`),
+  flow = Computation { processes: 12, threads_per_process: 10, gib_per_process: 2, hours: 10 }
+  rome = cluster("rome", "slurm", large, [
+    day,
+    Queue { name: "any", shared: true },
+    Queue { name: "half", shared: true, max_cores: 64 },
+    Queue { name: "coarse", shared: true, core_multiple: 48 },
+    Queue { name: "exact", shared: true, max_cores: 120, max_machines: 1 },
   ])
   expected = CommandResult {
     stdout: """
@@ -129,18 +103,19 @@ test "memory groups don't limit a part" with scenarios {
       """,
   }
 
-  with_tool(() => { expect run_on(flow(12, 10, "2"), rome) == expected })
+  with_tool(() => { expect run_on(flow, [rome], out: "kits") == expected })
 }
 
 test "a run that fills a machine or more takes whole ones, within the limit on cores"
     with scenarios {
-  rome = cluster("rome", [shared_queue("any")])
-  queues = [
-    shared_queue("any"),
-    shared_queue("single", `, "max_machines": 1, "max_cores": 16`),
-    shared_queue("capped", `, "max_cores": 127`),
-  ]
-  milan = cluster("milan", queues, groups: 2, gib: "64")
+  flow = Computation { ..one_process, processes: 128 }
+  rome = cluster("rome", "slurm", large, [Queue { name: "any", shared: true }])
+  smaller = Machine { memory_groups: 2, cores_per_group: 16, gib_per_group: 64 }
+  milan = cluster("milan", "slurm", smaller, [
+    Queue { name: "any", shared: true },
+    Queue { name: "single", shared: true, max_machines: 1, max_cores: 16 },
+    Queue { name: "capped", shared: true, max_cores: 127 },
+  ])
   expected = CommandResult {
     stdout: """
       rome: queue any, for up to 1280.00 SU
@@ -170,15 +145,15 @@ test "a run that fills a machine or more takes whole ones, within the limit on c
       """,
   }
 
-  with_tool(() => { expect run_on(flow(128, 1, "1"), rome, milan) == expected })
+  with_tool(() => { expect run_on(flow, [rome, milan], out: "kits") == expected })
 }
 
 test "a timing run never takes a part" with scenarios {
-  timed = flow(2, 4, "1", `"hours": 10, "whole_machines": true`)
-  rome = cluster("rome", [
-    queue("day", "", price: "2"),
-    shared_queue("small", price: "1.5"),
-    shared_queue("half", `, "max_cores": 64`),
+  timed = Computation { ..one_process, processes: 2, threads_per_process: 4, whole_machines: true }
+  rome = cluster("rome", "slurm", large, [
+    Queue { name: "day", price_per_core_hour: 2 },
+    Queue { name: "small", shared: true, price_per_core_hour: 1.5 },
+    Queue { name: "half", shared: true, max_cores: 64 },
   ])
   expected = CommandResult {
     stdout: """
@@ -197,17 +172,26 @@ test "a timing run never takes a part" with scenarios {
       """,
   }
 
-  with_tool(() => { expect run_on(timed, rome) == expected })
+  with_tool(() => { expect run_on(timed, [rome], out: "kits") == expected })
 }
 
 test "a part's jobs are chained, and its cores are counted before its time" with scenarios {
-  length = `"hours": 50, "steps": 100, "checkpoint_every": 10, "overhead_minutes": 10`
-  long = flow(2, 5, "14", length).replace(`"./p"`, `"./p", "{last_step}"`)
-  rome = cluster("rome", [
-    shared_queue("eighths", `, "core_multiple": 16`),
-    shared_queue("fine", price: "1.1", hours: 72),
-    shared_queue("debug", `, "max_cores": 8`, hours: 1),
-    shared_queue("short", hours: 2),
+  long = Computation {
+    command: ["./p", `{last_step}`],
+    processes: 2,
+    threads_per_process: 5,
+    gib_per_process: 14,
+    hours: 50,
+    steps: 100,
+    checkpoint_every: 10,
+    overhead_minutes: 10,
+  }
+
+  rome = cluster("rome", "slurm", large, [
+    Queue { name: "eighths", shared: true, core_multiple: 16 },
+    Queue { name: "fine", shared: true, price_per_core_hour: 1.1, time_limit_hours: 72 },
+    Queue { name: "debug", shared: true, max_cores: 8, time_limit_hours: 1 },
+    Queue { name: "short", shared: true, time_limit_hours: 2 },
   ])
   expected = CommandResult {
     stdout: """
@@ -227,25 +211,29 @@ test "a part's jobs are chained, and its cores are counted before its time" with
       """,
   }
 
-  with_tool(() => { expect run_on(long, rome) == expected })
+  with_tool(() => { expect run_on(long, [rome], out: "kits") == expected })
 }
 
 test "a field that doesn't suit its queue is refused by name" with scenarios {
   (bad, why) = each(
-    (queue("day", `, "max_cores": 64`), "only a shared queue can have max_cores"),
-    (shared_queue("day", `, "min_machines": 2`), "min_machines can't be above 1 in a shared queue"),
+    (Queue { name: "day", max_cores: 64 }, "only a shared queue can have max_cores"),
+    (
+      Queue { name: "day", shared: true, min_machines: 2 },
+      "min_machines can't be above 1 in a shared queue",
+    ),
   )
+  rome = cluster("rome", "slurm", large, [Queue { name: "small", shared: true }, bad])
   with_tool(() => {
-    expect run_on(flow(1, 1, "1"), cluster("rome", [shared_queue("small"), bad]))
-      == CommandResult { exit_code: 2, stderr: "jobkit: rome: \"queues[1]\": {why}\n" }
+    expect run_on(one_process, [rome], out: "kits") == refused("rome.json: \"queues[1]\": {why}")
   })
 }
 
 test "a part asks for a core for each thread, and maps the job's own cores" with scenarios {
-  rome = cluster("rome", [shared_queue("small", `, "core_multiple": 16`)])
-  milan = rome.replace("rome", "milan").replace("slurm", "pbs")
+  flow = Computation { ..one_process, processes: 2, threads_per_process: 4 }
+  small = Queue { name: "small", shared: true, core_multiple: 16 }
+  clusters = [cluster("rome", "slurm", large, [small]), cluster("milan", "pbs", large, [small])]
   with_tool(() => {
-    expect run_on(flow(2, 4, "1"), rome, milan).exit_code == 0
+    expect run_on(flow, clusters, out: "kits").exit_code == 0
     expect read_file("kits/rome/job-1.sh") is some(slurm)
       and slurm.contains(
         "--nodes=1\n#SBATCH --ntasks=2\n#SBATCH --cpus-per-task=4\n#SBATCH --mem=2048M\n"
@@ -278,11 +266,18 @@ test "marking a queue shared never raises a charge or stops a fit" (
   groups: Few,
   most_machines: Few,
 ) with scenarios {
-  limit = ", \"max_machines\": {most_machines}"
-  computation = flow(processes, threads, "{gib}")
+  flow = Computation {
+    processes,
+    threads_per_process: threads,
+    gib_per_process: F64(gib),
+    hours: 10,
+  }
+
+  machine = Machine { ..large, memory_groups: groups }
+  queue = Queue { name: "day", max_machines: most_machines }
   with_tool(() => {
-    before = run_on(computation, cluster("rome", [queue("day", limit)], groups), options: "")
-    after = run_on(computation, cluster("rome", [shared_queue("day", limit)], groups), options: "")
+    before = run_on(flow, [cluster("rome", "slurm", machine, [queue])])
+    after = run_on(flow, [cluster("rome", "slurm", machine, [Queue { ..queue, shared: true }])])
     if before.exit_code == 1 { return }
     expect (before.exit_code, after.exit_code) == (0, 0)
     expect hundredths_charged(after) <= hundredths_charged(before)
@@ -297,8 +292,11 @@ test "a part's kit asks for what was estimated, and gives each thread a place" (
   tenths: Several,
   multiple: Several,
 ) with scenarios {
-  rome = cluster("rome", [shared_queue("small", ", \"core_multiple\": {multiple}")], gib: "7.5")
-  milan = rome.replace("rome", "milan").replace("slurm", "pbs")
+  gib_per_process = F64(tenths) / 10
+  flow = Computation { processes, threads_per_process: threads, gib_per_process, hours: 10 }
+  machine = Machine { ..large, gib_per_group: 7.5 }
+  small = Queue { name: "small", shared: true, core_multiple: multiple }
+  clusters = [cluster("rome", "slurm", machine, [small]), cluster("milan", "pbs", machine, [small])]
   mib = (processes * tenths * 1024).ceil_div(10)
   var charged = Int(multiple)
   while charged < processes * threads or charged * 600 < 128 * processes * tenths {
@@ -306,7 +304,7 @@ test "a part's kit asks for what was estimated, and gives each thread a place" (
   }
 
   with_tool(() => {
-    result = run_on(flow(processes, threads, "{tenths / 10}.{tenths % 10}"), rome, milan)
+    result = run_on(flow, clusters, out: "kits")
     expect hundredths_charged(result) == charged * 1000
     expect between(result.stdout, "Memory    ", " MiB") == "{mib}"
 
