@@ -78,19 +78,6 @@ test "bad input is refused, with the file's name" with scenarios {
   })
 }
 
-test "a directive that would override the plan is refused, in any queue" with scenarios {
-  with_tool(() => {
-    why = "which would override the plan"
-    write_file("aurora", aurora_json.replace(`long"`, `long", "--mem=999G", "--time=00:01:00"`))
-    expect run_command("ocean boreas aurora --out kits")
-      == refused("aurora: queue week's directives can't have --mem, {why}")
-    expect read_file("kits/boreas/submit.sh") is none
-    write_file("boreas", boreas_json.replace("0.008", `0.008, "directives": ["-l walltime=60"]`))
-    expect run_command("ocean boreas")
-      == refused("boreas: queue short's directives can't have walltime, {why}")
-  })
-}
-
 test "a damaged description is planned or refused, and never crashes the program" (
   damages_cluster: Bool,
   position: u16,
@@ -129,214 +116,11 @@ fn run_on(computation: Str, cluster: Str) -> CommandResult {
   run_command("computation cluster --out kits")
 }
 
-test "processes that exactly fill a machine's memory take one machine" with scenarios {
-  with_tool(() => {
-    expect run_on(flow_json, rome_json) == CommandResult {
-      stdout: """
-        rome: queue day, for up to 320.00 SU
-          Machines  1 of kind n, each with 32 processes of 1 thread
-          Cores     32 in use, of the 32 that are charged for
-          Memory    127795 MiB of each machine's 127795
-          Time      10h00m in 1 job
-          Charge    320.00 core-hours at 1 SU
-          Account   your default
-
-          day  320.00 SU  1 machine, 1 job
-
-        """,
-    }
-
-    expect read_file("kits/rome/job-1.sh") is some(job) and job.contains("#SBATCH --mem=127795M\n")
-  })
-}
-
-test "a thousandth of a GiB more takes two, and their total is rounded up once" with scenarios {
-  with_tool(() => {
-    expect run_on(flow_json.replace("3.9", "3.901"), rome_json) == CommandResult {
-      stdout: """
-        rome: queue day, for up to 640.00 SU
-          Machines  2 of kind n, each with 16 processes of 1 thread
-          Cores     32 in use, of the 64 that are charged for
-          Memory    63914 MiB of each machine's 127795
-          Time      10h00m in 1 job
-          Charge    640.00 core-hours at 1 SU
-          Account   your default
-
-          day  640.00 SU  2 machines, 1 job
-
-        """,
-    }
-  })
-}
-
-test "a process that exactly fills two memory groups spans just those" with scenarios {
-  with_tool(() => {
-    computation = flow_json.replace("32", "2").replace("3.9", "15.6")
-    cluster = rome_json
-      .replace("slurm", "pbs")
-      .replace(
-        `"memory_groups": 2, "cores_per_group": 16, "gib_per_group": 62.4`,
-        `"memory_groups": 4, "cores_per_group": 2, "gib_per_group": 7.8`,
-      )
-    expect run_on(computation, cluster) == CommandResult {
-      stdout: """
-        rome: queue day, for up to 80.00 SU
-          Machines  1 of kind n, each with 2 processes of 1 thread
-          Cores     2 in use, of the 8 that are charged for
-          Memory    31948 MiB of each machine's 31948
-          Time      10h00m in 1 job
-          Charge    80.00 core-hours at 1 SU
-          Account   your default
-
-          day  80.00 SU  1 machine, 1 job
-
-        """,
-    }
-
-    expect read_file("kits/rome/job-1.sh") is some(job) and job.contains(":mem=31948mb\n")
-    expect read_file("kits/rome/core-map.tsv")
-      == "rank\tmachine\tmemory_groups\tcores\n0\t0\t0-1\t0\n1\t0\t2-3\t4\n"
-  })
-}
-
-test "a process can have all of a machine's memory, and no more" with scenarios {
-  with_tool(() => {
-    alone = flow_json.replace("32", "1")
-    expect run_on(alone.replace("3.9", "124.801"), rome_json).stdout
-      == "rome: no queue fits\n  day  no fit  a process needs 127797 MiB, and a machine has 127795\n"
-    expect run_on(alone.replace("3.9", "124.8"), rome_json).stdout
-      .contains("  Memory    127795 MiB of each machine's 127795\n")
-  })
-}
-
 // The same computation, but too long for one job.
 fn chained(command: Str) -> Text {
   flow_json
     .replace(`["./p"]`, command)
     .replace(`"hours": 10`, `"hours": 40, "steps": 100, "checkpoint_every": 10`)
-}
-
-test "a command that's told how far to run, but not from where, is refused" with scenarios {
-  with_tool(() => {
-    needs = `{last_step}, or {step_count} with {first_step} or {restart_step}`
-    expect run_on(chained(`["./p", "{step_count}"]`), rome_json)
-      == refused("computation: with checkpoints, the command needs either {needs}")
-    expect read_file("kits/rome/submit.sh") is none
-  })
-}
-
-test "a placeholder that lacks a brace is refused" with scenarios {
-  word = each(`--from={first_step`, `--from=first_step}`, `{"from":{Restart_Step,"to":{last_step}}`)
-  cluster = rome_json.replace("slurm", each("slurm", "pbs"))
-  with_tool(() => {
-    names = `{first_step}, {last_step}, {step_count} and {restart_step}`
-    expect run_on(chained(json.encode([Text("./p"), word, `--to={last_step}`])), cluster)
-      == refused(
-        "computation: \"command[1]\": the placeholders are {names}, with no $, format or sum"
-      )
-    expect read_file("kits/rome/submit.sh") is none
-  })
-}
-
-// A cluster with these directives in its queues.
-fn two_queues(name: Str, scheduler: Str, day: Str = "", week: Str = "") -> Text {
-  """
-    \{"name": "{name}", "scheduler": "{scheduler}", "charge_unit": "SU",
-    "machines": \{"n": \{"count": 10, "memory_groups": 2, "cores_per_group": 8, "gib_per_group": 32}},
-    "queues": [
-      \{"name": "day", "machine": "n", "time_limit_hours": 24, "price_per_core_hour": 1, "directives": [{day}]},
-      \{"name": "week", "machine": "n", "time_limit_hours": 168, "price_per_core_hour": 2, "directives": [{week}]}]}
-    """
-}
-
-fn sixteen_processes(command: Str) -> Text {
-  chained(command).replace("32", "16").replace("3.9", "1")
-}
-
-test "a placeholder's name beside a whole one, and a lone brace, are accepted" with scenarios {
-  command = `["./p", "--first_step={first_step}", "run={last_step:{last_step}}", "{"]`
-  estimate = """
-    queue day, for up to 192.00 SU
-      Machines  1 of kind n, each with 16 processes of 1 thread
-      Cores     16 in use, of the 16 that are charged for
-      Memory    16384 MiB of each machine's 65536
-      Steps     71 to 100
-      Time      12h00m in 1 job
-      Charge    192.00 core-hours at 1 SU
-      Account   your default
-
-      day   192.00 SU  1 machine, 1 job
-      week  384.00 SU  1 machine, 1 job
-
-    """
-  with_tool(() => {
-    write_file("flow", sixteen_processes(command).replace(`"hours"`, `"steps_done": 70, "hours"`))
-    write_file("rome", two_queues("rome", "slurm"))
-    write_file("oslo", two_queues("oslo", "pbs"))
-    expect run_command("flow rome oslo --out kits") == CommandResult {
-      stdout: "rome: {estimate}\noslo: {estimate}\nThe cheapest cluster is rome.\n",
-    }
-  })
-}
-
-fn prefix_refused(file: Str, queue: Str, prefix: Str) -> CommandResult {
-  refused("{file}: queue {queue}'s directives can't begin with {prefix}. Leave that out")
-}
-
-test "a directive that keeps its prefix is refused, in any queue" with scenarios {
-  with_tool(() => {
-    write_file("flow", sixteen_processes(`["./p", "{restart_step}", "{last_step}"]`))
-    write_file("rome", two_queues("rome", "slurm", week: `"#SBATCH --qos=long"`))
-    expect run_command("flow rome --out kits") == prefix_refused("rome", "week", "#SBATCH")
-    write_file("oslo", two_queues("oslo", "pbs", day: `"-m abe", "  #PBS -l scratch=1gb"`))
-    expect run_command("flow oslo --out kits") == prefix_refused("oslo", "day", "#PBS")
-
-    write_file("rome", two_queues("rome", "slurm"))
-    write_file("oslo", two_queues("oslo", "pbs", day: `"#SBATCH --qos=long"`))
-    expect run_command("flow rome oslo --out kits") == prefix_refused("oslo", "day", "#SBATCH")
-    expect read_file("kits/rome/submit.sh") is none
-  })
-}
-
-test "a directive reaches the job with one prefix, or is refused" (
-  indent_is_tab: List<Bool>,
-  is_pbs: Bool,
-  has_space: Bool,
-) with scenarios {
-  (start, is_prefix) = each(("#SBATCH", true), ("#PBS", true), ("", false), ("--x=#PBS", false))
-  indent = indent_is_tab.map(is_tab => if is_tab { "\t" } else { " " }).join("")
-  directive = "{indent}{start}{if has_space { " " } else { "" }}--nice=1"
-  (scheduler, prefix): (Str, Str) = if is_pbs { ("pbs", "#PBS") } else { ("slurm", "#SBATCH") }
-  with_tool(() => {
-    cluster = two_queues("rome", scheduler, day: json.encode(directive))
-    result = run_on(sixteen_processes(`["./p", "{last_step}"]`), cluster)
-    match read_file("kits/rome/job-1.sh") {
-      some(job) => expect not is_prefix and job.contains("\n{prefix} {directive}\n")
-      none => expect is_prefix and result == prefix_refused("cluster", "day", start)
-    }
-  })
-}
-
-test "a prefix later in a directive is passed on" with scenarios {
-  with_tool(() => {
-    cluster = two_queues("rome", "slurm", day: `"--comment=#SBATCH"`, week: `"--qos=long"`)
-    expect run_on(sixteen_processes(`["./p", "{restart_step}", "{last_step}"]`), cluster)
-      == CommandResult {
-        stdout: """
-          rome: queue day, for up to 640.00 SU
-            Machines  1 of kind n, each with 16 processes of 1 thread
-            Cores     16 in use, of the 16 that are charged for
-            Memory    16384 MiB of each machine's 65536
-            Time      40h00m in 2 jobs
-            Charge    640.00 core-hours at 1 SU
-            Account   your default
-
-            day    640.00 SU  1 machine, 2 jobs
-            week  1280.00 SU  1 machine, 1 job
-
-          """,
-      }
-  })
 }
 
 fn with_clusters(computation: Str, entries: Str) -> Text {
@@ -415,29 +199,6 @@ test "whatever an unmatched entry is called, it gets one line" (ending: Text) wi
   with_tool(() => {
     result = run_with_entries(flow_json, ["x{ending}"])
     expect (result.exit_code, result.stderr.lines().size) == (0, 1)
-  })
-}
-
-test "a directive that's pasted among the setup lines is refused" with scenarios {
-  with_tool(() => {
-    why = "can't begin with #SBATCH or #PBS. Such options belong in a queue's directives"
-    expect run_on(
-      with_clusters(flow_json, `"rome": {"setup": ["  #SBATCH --qos=long"]}`),
-      rome_json,
-    ) == refused("computation: \"clusters.*.setup[0]\": {why}")
-    expect run_on(flow_json, rome_json.replace(`"queues"`, `"setup": ["#PBS -q long"], "queues"`))
-      == refused("cluster: \"setup[0]\": {why}")
-    expect read_file("kits/rome/submit.sh") is none
-  })
-}
-
-test "--tres-per-task is refused, since it can set a process's cores" with scenarios {
-  with_tool(() => {
-    cluster = rome_json.replace(`"machine":`, `"directives": ["--tres-per-task=cpu=8"], "machine":`)
-    why = "which would override the plan"
-    expect run_on(flow_json, cluster)
-      == refused("cluster: queue day's directives can't have --tres-per-task, {why}")
-    expect read_file("kits/rome/submit.sh") is none
   })
 }
 

@@ -2,6 +2,7 @@
 // program's own types, these have no rules, so a test can also write what has to be refused. A
 // field that's none is left out of the file.
 import json { Json }
+import /src/samples { aurora_json, boreas_json, ocean_json }
 
 pub data Computation {
   name: Text = "flow",
@@ -54,7 +55,22 @@ pub data Queue {
 pub Computation is Json
 pub Cluster is Json
 
+pub fn ocean() -> Computation { json.decode_strict<Computation>(ocean_json) }
+pub fn aurora() -> Cluster { json.decode_strict<Cluster>(aurora_json) }
+pub fn boreas() -> Cluster { json.decode_strict<Cluster>(boreas_json) }
+
+// It's too long for one job in the queue `day`.
+pub const two_jobs = Computation {
+  command: ["./p", `{restart_step}`, `{last_step}`],
+  processes: 16,
+  gib_per_process: 1,
+  hours: 40,
+  steps: 100,
+  checkpoint_every: 10,
+}
+
 pub const day = Queue { name: "day" }
+pub const week = Queue { name: "week", time_limit_hours: 168, price_per_core_hour: 2 }
 
 pub const sixteen_cores = Machine { memory_groups: 2, cores_per_group: 8, gib_per_group: 32 }
 
