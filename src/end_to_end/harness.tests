@@ -33,3 +33,8 @@ pub fn run_on(computation: Computation, clusters: [Cluster], out: Str? = none) -
 pub fn refused(message: Str) -> CommandResult {
   CommandResult { exit_code: 2, stderr: "jobkit: {message}\n" }
 }
+
+// The example has an entry for aurora, so a run without that cluster prints this.
+pub fn aurora_is_ignored(file: Str) -> Text {
+  "jobkit: {file}: the clusters entry \"aurora\" matches no given cluster, so it's ignored\n"
+}
