@@ -1,7 +1,8 @@
 // Has the real main write kits for generated descriptions, and checks the rules on their text, as a
 // scheduler would read it. Nothing here uses the planner's types or functions.
-import server/scenarios { read_file, run_command }
-import ./main
+import server/scenarios { read_file }
+import ./descriptions { Cluster, Computation, Machine, Queue, Site }
+import ./harness { run_on, with_tool }
 
 type Few = Int where 1 <= it <= 5
 type Several = Int where 1 <= it <= 24
@@ -51,34 +52,51 @@ fn Draw.asked_mib(self, loads: [Int]) -> Int {
   min(((loads.max() else 0) * @process_hundredths() * 1024).ceil_div(100), @machine_mib())
 }
 
-fn tenths(count: Int) -> Text { "{count / 10}.{count % 10}" }
-fn hundredths(count: Int) -> Text { "{count / 100}.{(count % 100).zero_pad(2)}" }
-
-fn Draw.computation(self) -> Text {
-  done: Text = if @done_pick is none { "" } else { "\"steps_done\": {@steps_done()}," }
-  """
-    \{"name": "run", "command": ["run", "\{last_step}"], "processes": {@processes()},
-    "threads_per_process": {@threads()}, "gib_per_process": {hundredths(@process_hundredths())},
-    "hours": {tenths(@run_tenths)}, "steps": {@steps}, "checkpoint_every": {@interval()}, {done}
-    "overhead_minutes": {@overhead_minutes}, "clusters": \{"here": \{"account": "mine"}}}
-    """
+fn Draw.computation(self) -> Computation {
+  Computation {
+    name: "run",
+    command: ["run", `{last_step}`],
+    processes: @processes(),
+    threads_per_process: @threads(),
+    gib_per_process: F64(@process_hundredths()) / 100,
+    hours: F64(@run_tenths) / 10,
+    steps: @steps,
+    steps_done: if @done_pick is none { none } else { @steps_done() },
+    checkpoint_every: @interval(),
+    overhead_minutes: @overhead_minutes,
+    clusters: Map.of_pairs([(Text("here"), Site { account: "mine" })]),
+  }
 }
 
 // The first queue fits too, but is always dearer.
-fn Draw.cluster(self) -> Text {
-  """
-    \{"name": "here", "scheduler": "{if @is_pbs { "pbs" } else { "slurm" }}", "charge_unit": "SU",
-    "machines": \{
-      "big": \{"count": 1, "memory_groups": 1, "cores_per_group": 9999, "gib_per_group": 9999},
-      "drawn": \{"count": 99, "memory_groups": {@groups}, "cores_per_group": {@cores_per_group},
-        "gib_per_group": {tenths(@group_tenths)},
-        "core_numbering": "{if @is_interleaved { "interleaved" } else { "blocks" }}"}},
-    "queues": [
-      \{"name": "dear", "machine": "big", "time_limit_hours": 99, "price_per_core_hour": 9999},
-      \{"name": "cheap", "machine": "drawn", "time_limit_hours": {tenths(@limit_tenths())},
-        "price_per_core_hour": {hundredths(@price)}, "min_machines": {@min_machines}}]}
-    """
+fn Draw.cluster(self) -> Cluster {
+  big = Machine { count: 1, memory_groups: 1, cores_per_group: 9999, gib_per_group: 9999 }
+  drawn = Machine {
+    count: 99,
+    memory_groups: @groups,
+    cores_per_group: @cores_per_group,
+    gib_per_group: F64(@group_tenths) / 10,
+    core_numbering: if @is_interleaved { "interleaved" } else { "blocks" },
+  }
+
+  Cluster {
+    name: "here",
+    scheduler: if @is_pbs { "pbs" } else { "slurm" },
+    machines: Map.of_pairs([("big", big), ("drawn", drawn)]),
+    queues: [
+      Queue { name: "dear", machine: "big", time_limit_hours: 99, price_per_core_hour: 9999 },
+      Queue {
+        name: "cheap",
+        machine: "drawn",
+        time_limit_hours: F64(@limit_tenths()) / 10,
+        price_per_core_hour: F64(@price) / 100,
+        min_machines: @min_machines,
+      },
+    ],
+  }
 }
+
+fn hundredths(count: Int) -> Text { "{count / 100}.{(count % 100).zero_pad(2)}" }
 
 fn kit_file(name: Str) -> Text {
   read_file("kits/here/{name}") else panic("a file is missing")
@@ -164,12 +182,21 @@ fn select(draw: Draw, loads: [Int], mib: Int) -> Text {
   chunks.join("+")
 }
 
+// Returns the command that starts a job's processes. It has to be the last, since the job's exit
+// code is its own. Only comments, and the `)` that ends its subshell, may follow it.
+fn launch_command(script: Str) -> Text {
+  unwrapped = script.replace("\\\n", "")
+  unwrapped.lines().last_where(line => line != ")" and not line.starts_with("#"))
+    else panic("the script has no command")
+}
+
 // Checks all that a job asks for, and returns its last step and its minutes.
 fn check_job(draw: Draw, loads: [Int], job: Int, steps_done: Int) -> (Int, Int) {
   script = kit_file("job-{job}.sh")
-  lines = script.lines()
-  arguments = lines[lines.size - 3].words().list()
-  (first, last) = (number(arguments[4]), number(arguments[5]))
+  command = launch_command(script)
+  (launcher, some(arguments)) = command.cut_text(` sh -c "$jobkit_start" "$JOBKIT_DIR/process.sh" `)
+    else panic("the job doesn't end by starting process.sh")
+  [first, last] = arguments.words().map(word => number(word)) else panic("expected two steps")
   expect steps_done + 1 == first <= last <= draw.steps
   expect last == draw.steps or last % draw.interval() == 0
 
@@ -181,8 +208,7 @@ fn check_job(draw: Draw, loads: [Int], job: Int, steps_done: Int) -> (Int, Int) 
   expect (mib + 1) * 100 > (loads.max() else 0) * draw.process_hundredths() * 1024
   expect mib * 10 <= draw.groups * draw.group_tenths * 1024
 
-  expect lines.has("  jobkit_machines={loads.size}")
-  launcher = lines[lines.size - 4]
+  expect script.lines().has("  jobkit_machines={loads.size}")
   if draw.is_pbs {
     expect launcher.contains(" -n {draw.processes()} ")
     expect directives_of(script, "#PBS ") == [
@@ -215,10 +241,8 @@ fn check_job(draw: Draw, loads: [Int], job: Int, steps_done: Int) -> (Int, Int) 
 }
 
 fn check_kit(draw: Draw) {
-  (computation, cluster) = (draw.computation(), draw.cluster())
-  files: List<(Str, [u8])> = [("computation", computation), ("cluster", cluster)]
-  scenarios.run(main.main, autostart: false, files: files, () => {
-    result = run_command("computation cluster --out kits")
+  with_tool(() => {
+    result = run_on(draw.computation(), [draw.cluster()], out: "kits")
     expect (result.exit_code, result.stderr) == (0, "")
 
     loads = check_core_map(draw)
