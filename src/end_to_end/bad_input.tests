@@ -1,7 +1,7 @@
 // Files that are missing, repeated, mistaken or damaged.
-import server/scenarios { run_command, write_file }
+import server/scenarios { read_file, run_command, write_file }
 import /src/samples { aurora_json, ocean_json }
-import ./descriptions { Computation, aurora, ocean }
+import ./descriptions { Computation, aurora, cluster, day, ocean, seven_processes, sixteen_cores }
 import ./harness { refused, run_on, with_tool }
 
 test "bad input is refused, with the file's name" with scenarios {
@@ -13,6 +13,15 @@ test "bad input is refused, with the file's name" with scenarios {
       == refused(`ocean.json: "hours": must be 0.01 to 1000000`)
     expect run_command("ocean").exit_code == 2
     expect run_command("--help").stdout.contains("usage")
+  })
+}
+
+test "two clusters whose names differ only in case are refused" with scenarios {
+  clusters = ["rome", "Rome"].map(name => cluster(name, "slurm", sixteen_cores, [day]))
+  with_tool(() => {
+    expect run_on(seven_processes, clusters, out: "kits")
+      == refused("Rome.json: there's already a cluster named Rome")
+    expect read_file("kits/rome/submit.sh") is none
   })
 }
 

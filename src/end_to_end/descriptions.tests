@@ -69,6 +69,14 @@ pub const two_jobs = Computation {
   checkpoint_every: 10,
 }
 
+// Its processes don't divide evenly between two machines.
+pub const seven_processes = Computation {
+  ..two_jobs,
+  processes: 7,
+  threads_per_process: 4,
+  gib_per_process: 1.5,
+}
+
 pub const day = Queue { name: "day" }
 pub const week = Queue { name: "week", time_limit_hours: 168, price_per_core_hour: 2 }
 

@@ -1,8 +1,8 @@
 // A queue's own directives, and directives that were put among the setup lines.
 import server/scenarios { CommandResult, read_file }
 import ./descriptions {
-  Cluster, Computation, Queue, Site, aurora, boreas, cluster, day, ocean, sixteen_cores, two_jobs,
-  week,
+  Cluster, Computation, Queue, Site, aurora, boreas, cluster, day, ocean, seven_processes,
+  sixteen_cores, two_jobs, week,
 }
 import ./harness { refused, run_on, with_tool }
 
@@ -26,6 +26,15 @@ test "a directive that would override the plan is refused, in any queue" with sc
       == override_refused("aurora.json", "week", "--mem")
     expect read_file("kits/boreas/submit.sh") is none
     expect run_on(ocean(), [pbs]) == override_refused("boreas.json", "short", "walltime")
+  })
+}
+
+test "so is a PBS setting that's in capitals, or later in a list" with scenarios {
+  unchosen = Queue { ..week, directives: ["-m abe", "-l scratch=1gb,WallTime=60"] }
+  with_tool(() => {
+    expect run_on(seven_processes, [oslo([day, unchosen])], out: "kits")
+      == override_refused("oslo.json", "week", "walltime")
+    expect read_file("kits/oslo/submit.sh") is none
   })
 }
 

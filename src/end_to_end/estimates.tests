@@ -1,6 +1,9 @@
 // What's printed for each cluster, and which one is named as the cheapest.
 import server/scenarios { CommandResult, run_command, start_command }
-import ./descriptions { Cluster, Computation, aurora, boreas, ocean }
+import ./descriptions {
+  Cluster, Computation, Queue, Site, aurora, boreas, cluster, day, ocean, seven_processes,
+  sixteen_cores,
+}
 import ./harness { aurora_is_ignored, run_on, with_tool }
 
 const ocean_estimate: Str = embed "../../fixtures/expected/ocean.txt"
@@ -9,6 +12,67 @@ test "the example's estimate" with scenarios {
   with_tool(() => {
     expect run_command("ocean aurora boreas") == CommandResult { stdout: ocean_estimate }
   })
+}
+
+test "of queues that charge the same, the first with the fewest jobs is chosen" with scenarios {
+  entries = Map.of_pairs([(Text("rome"), Site { account: "geo-42" })])
+  rome = cluster("rome", "slurm", sixteen_cores, [
+    day,
+    Queue { name: "week", time_limit_hours: 168 },
+    Queue { name: "month", time_limit_hours: 720 },
+  ])
+  expected = CommandResult {
+    stdout: """
+      rome: queue week, for up to 1280.00 SU
+        Machines  2 of kind n, each with 3 or 4 processes of 4 threads
+        Cores     28 in use, of the 32 that are charged for
+        Memory    6144 MiB of each machine's 65536
+        Time      40h00m in 1 job
+        Charge    1280.00 core-hours at 1 SU
+        Account   geo-42
+
+        day    1280.00 SU  2 machines, 2 jobs
+        week   1280.00 SU  2 machines, 1 job
+        month  1280.00 SU  2 machines, 1 job
+
+      """,
+  }
+
+  with_tool(() => {
+    expect run_on(Computation { ..seven_processes, clusters: entries }, [rome]) == expected
+  })
+}
+
+test "each cluster has its own unit, and its own minimum of machines" with scenarios {
+  wide = Queue { name: "wide", time_limit_hours: 48, price_per_core_hour: 0.012, min_machines: 3 }
+  rome = cluster("rome", "slurm", sixteen_cores, [day])
+  oslo = Cluster { ..cluster("oslo", "pbs", sixteen_cores, [wide]), charge_unit: "EUR" }
+  expected = CommandResult {
+    stdout: """
+      rome: queue day, for up to 1280.00 SU
+        Machines  2 of kind n, each with 3 or 4 processes of 4 threads
+        Cores     28 in use, of the 32 that are charged for
+        Memory    6144 MiB of each machine's 65536
+        Time      40h00m in 2 jobs
+        Charge    1280.00 core-hours at 1 SU
+        Account   your default
+
+        day  1280.00 SU  2 machines, 2 jobs
+
+      oslo: queue wide, for up to 23.04 EUR
+        Machines  3 of kind n, each with 2 or 3 processes of 4 threads
+        Cores     28 in use, of the 48 that are charged for
+        Memory    4608 MiB of each machine's 65536
+        Time      40h00m in 1 job
+        Charge    1920.00 core-hours at 0.012 EUR
+        Account   your default
+
+        wide  23.04 EUR  3 machines, 1 job
+
+      """,
+  }
+
+  with_tool(() => { expect run_on(seven_processes, [rome, oslo]) == expected })
 }
 
 test "clusters are only compared if they charge in the same unit" with scenarios {

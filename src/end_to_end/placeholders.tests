@@ -1,6 +1,6 @@
 // Commands whose placeholders are accepted or refused.
 import server/scenarios { CommandResult, read_file }
-import ./descriptions { Computation, cluster, day, sixteen_cores, two_jobs, week }
+import ./descriptions { Computation, cluster, day, seven_processes, sixteen_cores, two_jobs, week }
 import ./harness { refused, run_on, with_tool }
 
 const rome = cluster("rome", "slurm", sixteen_cores, [day, week])
@@ -54,5 +54,33 @@ test "a placeholder's name beside a whole one, and a lone brace, are accepted" w
     expect run_on(flow, [rome, oslo], out: "kits") == CommandResult {
       stdout: "rome: {estimate}\noslo: {estimate}\nThe cheapest cluster is rome.\n",
     }
+  })
+}
+
+test "a name whose two braces face the same way is accepted" with scenarios {
+  flow = Computation {
+    ..seven_processes,
+    command: ["./p", `{first_step{`, `}first_step}`, `{last_step}`],
+    steps_done: 35,
+  }
+
+  expected = CommandResult {
+    stdout: """
+      rome: queue day, for up to 832.00 SU
+        Machines  2 of kind n, each with 3 or 4 processes of 4 threads
+        Cores     28 in use, of the 32 that are charged for
+        Memory    6144 MiB of each machine's 65536
+        Steps     36 to 100
+        Time      26h00m in 2 jobs
+        Charge    832.00 core-hours at 1 SU
+        Account   your default
+
+        day  832.00 SU  2 machines, 2 jobs
+
+      """,
+  }
+
+  with_tool(() => {
+    expect run_on(flow, [cluster("rome", "slurm", sixteen_cores, [day])]) == expected
   })
 }
