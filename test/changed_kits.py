@@ -5,7 +5,7 @@ import shlex
 import shutil
 from itertools import cycle
 
-from harness import CLUSTERS, HERE, example, install_fakes, run_job, submit, write_kits
+from harness import CLUSTERS, HERE, example, set_up_cluster, run_job, submit, write_kits
 
 KIT = HERE / "kit"
 CHANGED = HERE / "changed"
@@ -125,7 +125,7 @@ def check_long_command(name):
 
 
 def main():
-    install_fakes()
+    set_up_cluster()
     for name in CLUSTERS:
         check_harmless_changes(name)
         check_long_command(name)

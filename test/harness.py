@@ -5,29 +5,36 @@ import re
 import shlex
 import shutil
 import subprocess
+import sys
 import tempfile
 from collections import namedtuple
 from pathlib import Path
 
 PROJECT = Path(__file__).resolve().parent.parent
 EXAMPLES = PROJECT / "examples"
+FIXTURES = PROJECT / "fixtures"
 HERE = Path.cwd()
 KITS = HERE / "it's my kits"
 CLUSTERS = ["aurora", "boreas"]  # One has Slurm, and the other PBS.
 ENV = {"PATH": f"{HERE}/bin:{os.environ['PATH']}", "HOME": str(HERE), "FAKE_STATE": str(HERE),
        "FAKE_RANK_VARIABLE": "PMI_RANK", "FAKE_JOB_CORES": "8-19"}
+# Each command, with the file in fixtures/fakes that stands in for it.
+FAKES = {"sbatch": "scheduler", "qsub": "scheduler", "srun": "launcher", "mpiexec": "launcher",
+         "scontrol": "scontrol", "taskset": "taskset"}
 
 Job = namedtuple("Job", "script text after env presets")
 Process = namedtuple("Process", "host folder threads cores command")
 
 
-def install_fakes():
-    KITS.mkdir()
+def install_fakes(names=FAKES):
     (HERE / "bin").mkdir()
-    fakes = {"sbatch": "scheduler", "qsub": "scheduler", "srun": "launcher", "mpiexec": "launcher",
-             "scontrol": "scontrol", "taskset": "taskset"}
-    for name, fake in fakes.items():
-        shutil.copy(PROJECT / "fixtures" / "fakes" / fake, HERE / "bin" / name)
+    for name in names:
+        shutil.copy(FIXTURES / "fakes" / FAKES[name], HERE / "bin" / name)
+
+
+def set_up_cluster():
+    """Gives the researcher every fake, a `module` that does nothing, and a login profile."""
+    install_fakes()
     (HERE / "bin" / "module").symlink_to(shutil.which("true"))
     write_profile()
 
@@ -57,6 +64,7 @@ def example(name):
 
 def write_kits(computation, clusters):
     """Returns a new folder that has the clusters' kits."""
+    KITS.mkdir(exist_ok=True)
     folder = Path(tempfile.mkdtemp(dir=KITS))
     files = [HERE / f"description-{number}" for number in range(1 + len(clusters))]
     for file, description in zip(files, [computation, *clusters]):
@@ -71,6 +79,30 @@ def kit_with_setup(name, setup, whole_machines):
     computation = {**example("ocean"), "processes": 2, "hours": 1, "whole_machines": whole_machines,
                    "clusters": {name: {"setup": setup}}}
     return write_kits(computation, [example(name)]) / name
+
+
+def real_kit(processes, threads, *, numbering, cores_per_group, gib=1, scheduler="slurm", shared=False,
+             setup=()):
+    """Returns a new kit to run on this very machine, which is described as two memory groups.
+
+    Each of its processes prints the cores that its threads may run on.
+    """
+    machine = {"count": 1, "memory_groups": 2, "cores_per_group": cores_per_group,
+               "gib_per_group": 9, "core_numbering": numbering}
+    queue = {"name": "all", "machine": "this", "time_limit_hours": 1, "price_per_core_hour": 1,
+             "shared": shared}
+    cluster = {"name": "here", "scheduler": scheduler, "charge_unit": "SU", "setup": setup,
+               "machines": {"this": machine}, "queues": [queue]}
+    command = [sys.executable, str(FIXTURES / "show_threads.py"), str(threads)]
+    computation = {"name": "run", "command": command, "processes": processes,
+                   "threads_per_process": threads, "gib_per_process": gib, "hours": 1}
+    return write_kits(computation, [cluster]) / "here"
+
+
+def expand(core_list):
+    """Returns the cores in a list that's written as taskset reads it, such as 0-3,8."""
+    ends = [part.split("-") for part in core_list.split(",")]
+    return [core for pair in ends for core in range(int(pair[0]), int(pair[-1]) + 1)]
 
 
 def submitted():

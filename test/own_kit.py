@@ -4,7 +4,7 @@ import os
 import random
 import shutil
 
-from harness import CLUSTERS, HERE, example, install_fakes, run, submit, submitted, write_kits
+from harness import CLUSTERS, HERE, example, set_up_cluster, run, submit, submitted, write_kits
 
 
 def place_kit(name, folder, **changes):
@@ -112,7 +112,7 @@ def check_mixed_kits(name):
 
 
 def main():
-    install_fakes()
+    set_up_cluster()
     for name in CLUSTERS:
         check_every_route(name)
         check_linked_folder(name)

@@ -4,7 +4,7 @@ import random
 import shlex
 import shutil
 
-from harness import (CLUSTERS, ENV, HERE, example, install_fakes, kit_with_setup, program_variables, run_job,
+from harness import (CLUSTERS, ENV, HERE, example, set_up_cluster, kit_with_setup, program_variables, run_job,
                      submit, write_profile)
 
 VALUES = ["/mine", "", "a b", "it's", '"$HOME" `id`;*', "back\\new", "é\n!\n", "-x=(1)"]
@@ -131,7 +131,7 @@ def check_module(name):
 
 
 def main():
-    install_fakes()
+    set_up_cluster()
     for name in CLUSTERS:
         check_login_state(name)
         check_module(name)

@@ -8,7 +8,7 @@ import tempfile
 from itertools import cycle, groupby
 from pathlib import Path
 
-from harness import (CLUSTERS, HERE, example, install_fakes, kit_with_setup, machines_asked_for,
+from harness import (CLUSTERS, HERE, example, expand, set_up_cluster, kit_with_setup, machines_asked_for,
                      program_variables, run, run_job, submit, submitted, write_kits)
 
 AWKWARD_WORDS = ["a b", "", "$HOME", "`id`", "it's", '"', "*", ":", "\\n", "é", "{print}"]
@@ -25,12 +25,6 @@ def advice(result):
 def links(jobs):
     """Returns each job's script, with the id that it waits for."""
     return [(job.script.name, job.after) for job in jobs]
-
-
-def expand(core_list):
-    for part in core_list.split(","):
-        first, _, last = part.partition("-")
-        yield from range(int(first), int(last or first) + 1)
 
 
 def as_list(cores):
@@ -238,7 +232,7 @@ def check_parts(name, machine):
 
 
 def main():
-    install_fakes()
+    set_up_cluster()
     computation = example("ocean")
     steps = "{restart_step} {first_step} {last_step} {step_count}"
     computation.update(command=["./ocean", steps, *AWKWARD_WORDS], processes=53, steps=10_007)

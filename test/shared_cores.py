@@ -3,45 +3,27 @@
 import json
 import os
 import shutil
-import subprocess
-import sys
 from concurrent.futures import ThreadPoolExecutor
+from functools import partial
 from itertools import combinations
 from pathlib import Path
 
-FIXTURES = Path(__file__).resolve().parent.parent / "fixtures"
-HERE = Path.cwd()
+from harness import HERE, install_fakes, real_kit, run
+
 CORES = [0, 1, 2, 3]
 # A launcher can start a process anywhere, so ours start them all on the last core.
 LAUNCHERS = [f'{name}() {{ taskset -c 3 "{HERE}/bin/{name}" "$@"; }}' for name in ["srun", "mpiexec"]]
+# The job's cores are those that it starts with, wherever a setup line moves it.
+SETUP = [f'PATH="{HERE}/bin:$PATH"', *LAUNCHERS, "taskset -cp 0 $$ > /dev/null"]
+
+part_kit = partial(real_kit, shared=True, setup=SETUP, gib=0.1)
 
 
-def write_kit(scheduler, numbering, cores_per_group, processes, threads, gib=0.1):
-    machine = {"count": 9, "memory_groups": 2, "cores_per_group": cores_per_group,
-               "gib_per_group": 9, "core_numbering": numbering}
-    queue = {"name": "small", "machine": "this", "time_limit_hours": 1, "price_per_core_hour": 1,
-             "shared": True}
-    # The job's cores are those that it starts with, wherever a setup line moves it.
-    setup = [f'PATH="{HERE}/bin:$PATH"', *LAUNCHERS, "taskset -cp 0 $$ > /dev/null"]
-    cluster = {"name": "here", "scheduler": scheduler, "charge_unit": "SU", "setup": setup,
-               "machines": {"this": machine}, "queues": [queue]}
-    command = [sys.executable, str(FIXTURES / "show_threads.py"), str(threads)]
-    computation = {"name": "run", "command": command, "processes": processes,
-                   "threads_per_process": threads, "gib_per_process": gib, "hours": 1}
-    Path("cluster").write_text(json.dumps(cluster))
-    Path("computation").write_text(json.dumps(computation))
-    name = f"{scheduler}-{numbering}-{cores_per_group}-{processes}x{threads}"
-    subprocess.check_output([os.environ["PROGRAM"], "computation", "cluster", "--out", name])
-    return HERE / name / "here"
-
-
-def run_job(kit, given):
+def run_confined(kit, given):
     """Returns the exit code, standard error, and the cores that each process's threads may run on."""
-    env = {"PATH": os.environ["PATH"], "HOME": HERE, "JOBKIT_DIR": kit, "KIND": "own",
-           "SLURM_SUBMIT_DIR": HERE, "SLURM_JOB_NODELIST": "node0",
-           "PBS_O_WORKDIR": HERE, "PBS_NODEFILE": HERE / "nodes", "FAKE_RANK_VARIABLE": "PMI_RANK"}
     command = ["taskset", "-c", ",".join(map(str, given)), kit / "job-1.sh"]
-    result = subprocess.run(command, env=env, capture_output=True, text=True)
+    result = run(command, JOBKIT_DIR=kit, KIND="own", SLURM_SUBMIT_DIR=HERE, SLURM_JOB_NODELIST="node0",
+                 PBS_O_WORKDIR=HERE, PBS_NODEFILE=HERE / "nodes")
     return result.returncode, result.stderr, [json.loads(line) for line in result.stdout.splitlines()]
 
 
@@ -50,19 +32,23 @@ def ran_on(*by_process):
 
 
 def check_order(scheduler):
-    assert run_job(write_kit(scheduler, "interleaved", 4, 2, 2), CORES) == ran_on([0, 2], [1, 3])
-    assert run_job(write_kit(scheduler, "blocks", 4, 2, 2), CORES) == ran_on([0, 1], [2, 3])
+    kit = part_kit(2, 2, scheduler=scheduler, numbering="interleaved", cores_per_group=4)
+    assert run_confined(kit, CORES) == ran_on([0, 2], [1, 3])
+    kit = part_kit(2, 2, scheduler=scheduler, numbering="blocks", cores_per_group=4)
+    assert run_confined(kit, CORES) == ran_on([0, 1], [2, 3])
     # Its memory is charged as all four cores, so it may be given them all.
-    assert run_job(write_kit(scheduler, "interleaved", 2, 3, 1, gib=5), CORES) == ran_on([0], [2], [1])
+    kit = part_kit(3, 1, scheduler=scheduler, numbering="interleaved", cores_per_group=2, gib=5)
+    assert run_confined(kit, CORES) == ran_on([0], [2], [1])
     # The description leaves out cores 2 and 3, as it would a core's second hardware thread.
-    assert run_job(write_kit(scheduler, "blocks", 1, 1, 1), [1, 2, 3]) == ran_on([1])
+    kit = part_kit(1, 1, scheduler=scheduler, numbering="blocks", cores_per_group=1)
+    assert run_confined(kit, [1, 2, 3]) == ran_on([1])
 
 
 def check_every_allocation(kit, processes, threads):
     """A job runs only on cores that it was given, with one for each thread, or else doesn't start."""
     for given in (cores for count in range(1, 5) for cores in combinations(CORES, count)):
-        code, errors, by_process = run_job(kit, given)
-        case = (kit, given, errors, by_process)
+        code, errors, by_process = run_confined(kit, given)
+        case = (processes, threads, given, errors, by_process)
         if len(given) == 4:
             assert (code, by_process) == (1, []) and "would collide" in errors, case
         elif len(given) < processes * threads:
@@ -78,7 +64,7 @@ def check_every_allocation(kit, processes, threads):
 def check_neighbors(kit):
     """Two jobs from one kit run at once, and each keeps to its own cores."""
     with ThreadPoolExecutor() as pool:
-        results = list(pool.map(lambda given: run_job(kit, given), [[0, 3], [1, 2]]))
+        results = list(pool.map(lambda given: run_confined(kit, given), [[0, 3], [1, 2]]))
     assert results == [ran_on([0], [3]), ran_on([2], [1])], results
 
 
@@ -88,15 +74,14 @@ def main():
         return
 
     Path("nodes").write_text("node0\n")
-    Path("bin").mkdir()
-    for name, fake in [("srun", "launcher"), ("mpiexec", "launcher"), ("scontrol", "scontrol")]:
-        shutil.copy(FIXTURES / "fakes" / fake, HERE / "bin" / name)
+    install_fakes(["srun", "mpiexec", "scontrol"])
 
     for scheduler, numbering in [("slurm", "blocks"), ("pbs", "interleaved")]:
         check_order(scheduler)
         for processes, threads in [(1, 1), (1, 3), (2, 1)]:
-            check_every_allocation(write_kit(scheduler, numbering, 2, processes, threads), processes, threads)
-    check_neighbors(write_kit("slurm", "interleaved", 2, 2, 1))
+            kit = part_kit(processes, threads, scheduler=scheduler, numbering=numbering, cores_per_group=2)
+            check_every_allocation(kit, processes, threads)
+    check_neighbors(part_kit(2, 1, scheduler="slurm", numbering="interleaved", cores_per_group=2))
 
 
 main()

@@ -5,11 +5,11 @@ import json
 import os
 import shutil
 import subprocess
-import sys
 from itertools import product
 from pathlib import Path
 
-SHOW_THREADS = Path(__file__).resolve().parent.parent / "fixtures" / "show_threads.py"
+from harness import expand, real_kit
+
 CORES = {0, 1, 2, 3}
 KINDS = ["own", "own_with_openmp", "openmp"]
 # What a profile or a module might have set for other programs.
@@ -17,21 +17,6 @@ PRESETS = [{}, {"OMP_NUM_THREADS": "9"}, {"OMP_PROC_BIND": "master"}, {"OMP_PLAC
            {"GOMP_CPU_AFFINITY": "0"}]
 # These change what some tools say the number of cores is.
 COUNT_PRESETS = [{}, {"OMP_NUM_THREADS": "1"}, {"OMP_THREAD_LIMIT": "1"}]
-
-
-def write_kit(name, numbering, processes, threads, cores_per_group=2):
-    machine = {"count": 1, "memory_groups": 2, "cores_per_group": cores_per_group,
-               "gib_per_group": 9, "core_numbering": numbering}
-    queue = {"name": "all", "machine": "this", "time_limit_hours": 1, "price_per_core_hour": 1}
-    cluster = {"name": "here", "scheduler": "slurm", "charge_unit": "SU",
-               "machines": {"this": machine}, "queues": [queue]}
-    computation = {"name": "run", "command": [sys.executable, str(SHOW_THREADS), str(threads)],
-                   "processes": processes, "threads_per_process": threads, "gib_per_process": 1,
-                   "hours": 1}
-    Path("cluster").write_text(json.dumps(cluster))
-    Path("computation").write_text(json.dumps(computation))
-    subprocess.check_output([os.environ["PROGRAM"], "computation", "cluster", "--out", name])
-    return Path(name, "here")
 
 
 def start_process(kit, rank, kind, preset, launcher=()):
@@ -50,7 +35,7 @@ def run_process(kit, rank, kind, preset):
 def check_threads(kit, processes, threads, kind, preset):
     """Every thread can run at once on a core of its own, and no process can take another's."""
     by_process = [run_process(kit, rank, kind, preset) for rank in range(processes)]
-    case = (kit, kind, preset, by_process)
+    case = ((kit / "core-map.tsv").read_text(), kind, preset, by_process)
     taken = set()
     for allowed in by_process:
         assert len(allowed) == threads, case
@@ -63,7 +48,7 @@ def check_threads(kit, processes, threads, kind, preset):
 def check_half_missing():
     """The machine is described with twice the cores that it has, and one process needs them all."""
     real = os.cpu_count()
-    kit = write_kit("doubled", "blocks", 1, 2 * real, cores_per_group=real)
+    kit = real_kit(1, 2 * real, numbering="blocks", cores_per_group=real)
     result = start_process(kit, 0, "own", {})
     assert (result.returncode, result.stdout) == (1, ""), result
     assert f"rank 0 can't have all of its cores, 0-{2 * real - 1}\n" in result.stderr, result
@@ -78,22 +63,17 @@ def obtainable_cores():
     return cores
 
 
-def expand(core_list):
-    ends = [part.split("-") for part in core_list.split(",")]
-    return {core for pair in ends for core in range(int(pair[0]), int(pair[-1]) + 1)}
-
-
 def check_all_or_none(kit, threads):
     """Wherever it's started, a process runs on all of its row's cores, or fails if any is missing."""
     obtainable = obtainable_cores()
     rows = [row.split("\t") for row in (kit / "core-map.tsv").read_text().splitlines()[1:]]
     # A large machine has many rows, so we take one for each number of missing cores.
-    samples = {len(expand(cores) - obtainable): (rank, cores) for rank, _, _, cores in rows}
+    samples = {len(set(expand(cores)) - obtainable): (rank, cores) for rank, _, _, cores in rows}
     launchers = [[], ["taskset", "-c", "0"], ["taskset", "-c", "2-3"]]
     for (rank, cores), launcher, preset in product(samples.values(), launchers, COUNT_PRESETS):
         result = start_process(kit, rank, "own", preset, launcher)
         case = (rank, cores, preset, result)
-        if expand(cores) <= obtainable:
+        if set(expand(cores)) <= obtainable:
             assert (result.returncode, result.stderr) == (0, ""), case
             assert json.loads(result.stdout) == [sorted(expand(cores))] * threads, case
         else:
@@ -106,7 +86,7 @@ def check_missing_cores():
     real = os.cpu_count()
     for numbering, threads in product(["blocks", "interleaved"], [1, 2, real - 1, real, real + 1]):
         processes = 2 * (real // threads) or 1
-        kit = write_kit(f"missing-{numbering}-{threads}", numbering, processes, threads, real)
+        kit = real_kit(processes, threads, numbering=numbering, cores_per_group=real)
         check_all_or_none(kit, threads)
 
 
@@ -118,7 +98,7 @@ def main():
 
     shapes = [(1, 4), (1, 3), (2, 2), (3, 1)]
     for numbering, (processes, threads) in product(["blocks", "interleaved"], shapes):
-        kit = write_kit(f"{numbering}-{processes}x{threads}", numbering, processes, threads)
+        kit = real_kit(processes, threads, numbering=numbering, cores_per_group=2)
         for kind, preset in product(KINDS, PRESETS):
             check_threads(kit, processes, threads, kind, preset)
     check_missing_cores()
