@@ -5,22 +5,16 @@ import shlex
 import shutil
 from itertools import cycle
 
-from harness import CLUSTERS, HERE, example, set_up_cluster, run_job, submit, write_kits
+from harness import CLUSTERS, HERE, SHORT_RUN, example_kit, run_job, set_up_cluster, submit
 
 KIT = HERE / "kit"
 CHANGED = HERE / "changed"
 # A kit can change while its job waits, during the setup lines, or as either rank is about to start.
 MOMENTS = ["waiting", "setup", "0", "1"]
 SETUP = ["set +e", 'if [ "${FAKE_MOMENT-}" = setup ]; then eval "$FAKE_CHANGE"; fi']
+OLD_RUN = {**SHORT_RUN, "command": ["./old", "{last_step}"], "setup": SETUP}
 OTHER_KITS = [{"command": ["./new", "{last_step}"]}, {"command": ["./old", "{last_step}", ""]},
               {"threads_per_process": 2}, {"processes": 3}, {"processes": 30}, {"steps_done": 250}]
-
-
-def new_kit(name, **changes):
-    """Returns a new kit for one short job of two processes."""
-    computation = {**example("ocean"), "command": ["./old", "{last_step}"], "processes": 2, "hours": 1,
-                   "whole_machines": True, "clusters": {name: {"setup": SETUP}}, **changes}
-    return write_kits(computation, [example(name)]) / name
 
 
 def put_in_place(kit):
@@ -41,13 +35,13 @@ def check_refuses(job, case):
 
 
 def check_another_command(name):
-    job = waiting_job(new_kit(name))
-    put_in_place(new_kit(name, command=["./new", "{last_step}"]))
+    job = waiting_job(example_kit(name, OLD_RUN))
+    put_in_place(example_kit(name, OLD_RUN, command=["./new", "{last_step}"]))
     check_refuses(job, "another command")
 
 
 def check_empty_script(name):
-    job = waiting_job(new_kit(name))
+    job = waiting_job(example_kit(name, OLD_RUN))
     (KIT / "process.sh").write_text("")
     check_refuses(job, "an empty process.sh")
 
@@ -88,8 +82,8 @@ def check_every_change(name, whole_machines):
 
     The job only succeeds if they all ran.
     """
-    kit = new_kit(name, whole_machines=whole_machines)
-    others = [new_kit(name, whole_machines=whole_machines, **changes) for changes in OTHER_KITS]
+    kit = example_kit(name, OLD_RUN, whole_machines=whole_machines)
+    others = [example_kit(name, OLD_RUN, whole_machines=whole_machines, **changes) for changes in OTHER_KITS]
     job = waiting_job(kit)
     _, expected = run_job(job, 1)
     assert len(expected) == 2
@@ -106,11 +100,12 @@ def check_every_change(name, whole_machines):
 
 def check_harmless_changes(name):
     """A kit may be written again, and its command edited. All of these kits have been moved, too."""
-    kit = new_kit(name)
+    kit = example_kit(name, OLD_RUN)
     job = waiting_job(kit)
     own = files_of(kit)
     edited = {**own, "process.sh": own["process.sh"].replace(b"./old", b"./mine --fast") + b"# Faster.\n"}
-    for files, command in [(files_of(new_kit(name)), ("./old", "10000")), (edited, ("./mine", "--fast", "10000"))]:
+    again = files_of(example_kit(name, OLD_RUN))
+    for files, command in [(again, ("./old", "10000")), (edited, ("./mine", "--fast", "10000"))]:
         for moment in ["waiting", "setup", "0"]:
             result, processes = run_changed(job, kit, files, moment)
             assert (result.returncode, result.stderr) == (0, ""), (moment, result)
@@ -120,7 +115,7 @@ def check_harmless_changes(name):
 def check_long_command(name):
     """The command is far longer than one argument or variable may be."""
     words = ["./old", "{last_step}", *(f"word-{number}" for number in range(30_000))]
-    result, processes = run_job(waiting_job(new_kit(name, command=words)), 1)
+    result, processes = run_job(waiting_job(example_kit(name, OLD_RUN, command=words)), 1)
     assert result.returncode == 0 and [len(each.command) for each in processes] == [len(words)] * 2, result
 
 

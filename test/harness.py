@@ -21,6 +21,8 @@ ENV = {"PATH": f"{HERE}/bin:{os.environ['PATH']}", "HOME": str(HERE), "FAKE_STAT
 # Each command, with the file in fixtures/fakes that stands in for it.
 FAKES = {"sbatch": "scheduler", "qsub": "scheduler", "srun": "launcher", "mpiexec": "launcher",
          "scontrol": "scontrol", "taskset": "taskset"}
+# A base for `example_kit`: one job of two processes, on one whole machine.
+SHORT_RUN = {"processes": 2, "hours": 1, "whole_machines": True, "setup": []}
 
 Job = namedtuple("Job", "script text after env presets")
 Process = namedtuple("Process", "host folder threads cores command")
@@ -74,11 +76,18 @@ def write_kits(computation, clusters):
     return folder
 
 
-def kit_with_setup(name, setup, whole_machines):
-    """Returns the kit for one short job with these setup lines."""
-    computation = {**example("ocean"), "processes": 2, "hours": 1, "whole_machines": whole_machines,
-                   "clusters": {name: {"setup": setup}}}
-    return write_kits(computation, [example(name)]) / name
+def example_kit(name, base={}, /, **changes):
+    """Returns a new kit for examples/ocean.json, on the example cluster with this name.
+
+    The fields in `base`, and then those in `changes`, replace the computation's. Two more can be
+    given: `setup` is the researcher's setup lines, and `queues` replaces the cluster's queues.
+    """
+    computation, cluster = {**example("ocean"), **base, **changes}, example(name)
+    if "setup" in computation:
+        computation["clusters"] = {name: {"setup": computation.pop("setup")}}
+    if "queues" in computation:
+        cluster["queues"] = computation.pop("queues")
+    return write_kits(computation, [cluster]) / name
 
 
 def real_kit(processes, threads, *, numbering, cores_per_group, gib=1, scheduler="slurm", shared=False,
@@ -117,6 +126,11 @@ def submit(kit, /, *arguments, **env):
     jobs = submitted()
     assert all(job.script.parent == kit for job in jobs)
     return result, jobs
+
+
+def advice(result):
+    """Returns the command that submit.sh gave for going on."""
+    return result.stderr.partition("run: ")[2]
 
 
 def machines_asked_for(script):

@@ -4,14 +4,12 @@ import os
 import random
 import shutil
 
-from harness import CLUSTERS, HERE, example, set_up_cluster, run, submit, submitted, write_kits
+from harness import CLUSTERS, HERE, advice, example_kit, run, set_up_cluster, submit, submitted
 
 
-def place_kit(name, folder, **changes):
-    """Moves a new kit for the example computation, with these changes, to the folder."""
+def move(kit, folder):
     folder.parent.mkdir(parents=True, exist_ok=True)
-    shutil.move(write_kits({**example("ocean"), **changes}, [example(name)]) / name, folder)
-    return folder
+    return kit.rename(folder)
 
 
 def check_submits(kit, command, cwd, **env):
@@ -25,8 +23,8 @@ def check_submits(kit, command, cwd, **env):
 
 def check_linked_folder(name):
     home, scratch = HERE / name / "home", HERE / name / "scratch"
-    older = place_kit(name, home / "kits" / name)
-    kit = place_kit(name, scratch / "kits" / name, steps_done=6500)
+    older = move(example_kit(name), home / "kits" / name)
+    kit = move(example_kit(name, steps_done=6500), scratch / "kits" / name)
     (scratch / "run").mkdir()
     (home / "run").symlink_to("../scratch/run")
     check_submits(kit, [f"../kits/{name}/submit.sh"], home / "run")
@@ -43,7 +41,7 @@ def kits_with_links(name, draws):
     for depth in range(2):
         kits += [kit / child for kit in kits[depth:] for child in ["-a", "b c"]]
     for number, kit in enumerate(kits):
-        place_kit(name, kit, hours=1, command=[f"./program-{number}", "{last_step}"])
+        move(example_kit(name, hours=1, command=[f"./program-{number}", "{last_step}"]), kit)
 
     scripts = [kit / "submit.sh" for kit in kits]
     for kit in kits:
@@ -82,8 +80,8 @@ def check_every_route(name):
 
 def check_mixed_kits(name):
     """submit.sh stops at a job that's another kit's, cut short or lost, and can go on from there."""
-    kit = place_kit(name, HERE / f"mixed-{name}")
-    other = place_kit(name, HERE / f"other-{name}", steps_done=250)
+    kit = example_kit(name)
+    other = example_kit(name, steps_done=250)
     draws = random.Random(name)
     scripts = sorted(kit.glob("job-*.sh"))
     texts = [script.read_text() for script in scripts]
@@ -98,7 +96,7 @@ def check_mixed_kits(name):
             assert "kit has changed" in result.stderr, result
 
         script.write_text(own)
-        assert run(["sh", "-c", result.stderr.partition("run: ")[2]]).returncode == 0
+        assert run(["sh", "-c", advice(result)]).returncode == 0
         assert [job.text for job in submitted()] == texts
 
     # A job may be edited by hand.

@@ -4,8 +4,8 @@ import random
 import shlex
 import shutil
 
-from harness import (CLUSTERS, ENV, HERE, example, set_up_cluster, kit_with_setup, program_variables, run_job,
-                     submit, write_profile)
+from harness import (CLUSTERS, ENV, HERE, SHORT_RUN, example, example_kit, program_variables, run_job,
+                     set_up_cluster, submit, write_profile)
 
 VALUES = ["/mine", "", "a b", "it's", '"$HOME" `id`;*', "back\\new", "é\n!\n", "-x=(1)"]
 # What a profile can do to a variable, and what a program would then get if it wasn't set before.
@@ -31,14 +31,14 @@ def run_with(kit, profile, inherited={}, **submitted_with):
 
 
 def check_virtual_environment():
-    kit = kit_with_setup("aurora", [], whole_machines=True)
+    kit = example_kit("aurora", SHORT_RUN)
     path = f"{HERE}/venv/bin:{ENV['PATH']}"
     result, got = run_with(kit, ["export DATA_DIR=/default"], PATH=path, DATA_DIR="/mine")
     assert (result.returncode, got["PATH"], got["DATA_DIR"]) == (0, path, "/mine"), (result, got)
 
 
 def check_another_shell(name):
-    result, got = run_with(kit_with_setup(name, [], whole_machines=True), ["exec dash"])
+    result, got = run_with(example_kit(name, SHORT_RUN), ["exec dash"])
     assert got or result.returncode != 0, result
 
 
@@ -61,7 +61,7 @@ def check_drawn_variables(name):
                 setup.append(f"unset {variable}" + (f"; export {variable}={value}" if value else ""))
             expected[variable] = value
 
-        kit = kit_with_setup(name, setup, whole_machines=draws.choice([False, True]))
+        kit = example_kit(name, SHORT_RUN, setup=setup, whole_machines=draws.choice([False, True]))
         result, got = run_with(kit, [*profile, habit], **submitted_with)
         assert (result.returncode, result.stderr) == (0, ""), (habit, result)
         wrong = {each: (got.get(each), value) for each, value in expected.items() if got.get(each) != value}
@@ -70,7 +70,7 @@ def check_drawn_variables(name):
 
 def check_slurm_variables():
     """Setup lines see what was submitted, and what the scheduler sets for the job outranks it."""
-    kit = kit_with_setup("aurora", ['echo "$DATA_DIR"'], whole_machines=True)
+    kit = example_kit("aurora", SHORT_RUN, setup=['echo "$DATA_DIR"'])
     profile = ["export SLURM_JOB_NODELIST=a,b SLURM_SUBMIT_DIR=/ DATA_DIR=/default"]
     # Each bash that starts reads the file that BASH_ENV names, which is often part of the profile.
     result, got = run_with(kit, profile, SLURM_JOB_NODELIST="c,d", SLURM_SUBMIT_DIR="/", DATA_DIR="/mine",
@@ -82,14 +82,14 @@ def check_slurm_variables():
 def check_pbs_variables():
     """PBS starts a job with a bare PATH and the like, which a profile still has to be able to change."""
     path = f"{HERE}/site:{ENV['PATH']}"
-    kit = kit_with_setup("boreas", [], whole_machines=True)
+    kit = example_kit("boreas", SHORT_RUN)
     _, got = run_with(kit, [f"PATH={shlex.quote(path)}", "unset FAKE_JOB_CORES"])
     assert got["PATH"] == path and "FAKE_JOB_CORES" not in got, got
 
 
 def check_endings(name):
     """A job only succeeds if it has run the command."""
-    kit = kit_with_setup(name, [], whole_machines=True)
+    kit = example_kit(name, SHORT_RUN)
     for ending in ENDINGS:
         result, got = run_with(kit, [ending])
         assert got or (result.returncode != 0 and "login profile" in result.stderr), (ending, result)
@@ -101,14 +101,14 @@ def check_login_state(name):
                "declare -A hidden=([a b]=c)", "shopt -s expand_aliases", "alias greet='echo hello'",
                "trap 'echo ended' EXIT"]
     setup = ["ulimit -Sn", "ulimit -Hn", "umask", "false | true || echo piped", 'greet "${hidden[a b]}"']
-    result, _ = run_with(kit_with_setup(name, setup, whole_machines=True), profile)
+    result, _ = run_with(example_kit(name, SHORT_RUN, setup=setup), profile)
     expected = "read\n200\n300\n0027\npiped\nhello c\nended\n"
     assert (result.returncode, result.stdout, result.stderr) == (0, expected, ""), result
 
 
 def check_module(name):
     """module and the scheduler's commands work even if only the profile knows where they are."""
-    kit = kit_with_setup(name, ["module load mine"], whole_machines=True)
+    kit = example_kit(name, SHORT_RUN, setup=["module load mine"])
     site = shutil.copytree(HERE / "bin", HERE / f"site-{name}", symlinks=True)
     (site / "modulecmd").write_text('#!/bin/sh\necho "export LOADED=$2"\n')
     (site / "modulecmd").chmod(0o700)

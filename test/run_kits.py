@@ -8,18 +8,14 @@ import tempfile
 from itertools import cycle, groupby
 from pathlib import Path
 
-from harness import (CLUSTERS, HERE, example, expand, set_up_cluster, kit_with_setup, machines_asked_for,
-                     program_variables, run, run_job, submit, submitted, write_kits)
+from harness import (CLUSTERS, HERE, SHORT_RUN, advice, example, example_kit, expand, machines_asked_for,
+                     program_variables, run, run_job, set_up_cluster, submit, submitted, write_kits)
 
 AWKWARD_WORDS = ["a b", "", "$HOME", "`id`", "it's", '"', "*", ":", "\\n", "é", "{print}"]
 # Open MPI's, MPICH's, and that of a launcher that only speaks PMIx.
 RANK_VARIABLES = ["OMPI_COMM_WORLD_RANK", "PMI_RANK", "PMIX_RANK"]
+SIX_THREADS = {"processes": 3, "threads_per_process": 2, "gib_per_process": 1, "hours": 1, "setup": []}
 SHELL_STATES = [":", "set -C", "set +e", "set -fu -o pipefail", "set -a", "IFS=1", "set -- a b"]
-
-
-def advice(result):
-    """Returns the command that submit.sh gave for going on."""
-    return result.stderr.partition("run: ")[2]
 
 
 def links(jobs):
@@ -145,9 +141,10 @@ def check_setup(name, whole_machines):
     the job went.
     """
     scratch = Path(tempfile.mkdtemp(dir=HERE))
-    _, expected = run_job(submit(kit_with_setup(name, [], whole_machines))[1][0], 1)
+    short_run = {**SHORT_RUN, "whole_machines": whole_machines}
+    _, expected = run_job(submit(example_kit(name, short_run))[1][0], 1)
     for line in SHELL_STATES:
-        (job,) = submit(kit_with_setup(name, ["""trap 'echo ended "$?"' EXIT""", line], whole_machines))[1]
+        (job,) = submit(example_kit(name, short_run, setup=["""trap 'echo ended "$?"' EXIT""", line]))[1]
         for machines, program_exit, code, started in [(1, 0, 0, 2), (1, 7, 7, 1), (2, 0, 1, 0)]:
             result, processes = run_job(job, machines, FAKE_EXIT=str(program_exit), TMPDIR=scratch)
             assert (result.returncode, result.stdout) == (code, f"ended {code}\n"), (line, result)
@@ -160,7 +157,8 @@ def check_variables(name, whole_machines):
 
     Any lower-case word in a script might be one of its own variables, so all of those are tried.
     """
-    kit = kit_with_setup(name, [], whole_machines)
+    short_run = {**SHORT_RUN, "whole_machines": whole_machines}
+    kit = example_kit(name, short_run)
     text = "".join(script.read_text() for script in kit.glob("*.sh"))
     words = set(re.findall(r"\b(?!jobkit_)[a-z]\w*", text, re.ASCII))
 
@@ -169,7 +167,7 @@ def check_variables(name, whole_machines):
         given = program_variables()
         return sorted(word for word in words if given.get(word) != "mine")
 
-    (job,) = submit(kit_with_setup(name, [f"export {word}=mine" for word in words], whole_machines))[1]
+    (job,) = submit(example_kit(name, short_run, setup=[f"export {word}=mine" for word in words]))[1]
     assert changed(job) == [], changed(job)
     # Only Slurm passes on the variables of the shell that submits the job.
     if example(name)["scheduler"] == "slurm":
@@ -177,18 +175,13 @@ def check_variables(name, whole_machines):
         assert changed(job) == [], changed(job)
 
     # process.sh has to set this one aside while it counts its cores.
-    (job,) = submit(kit_with_setup(name, ["export OMP_THREAD_LIMIT=9"], whole_machines))[1]
+    (job,) = submit(example_kit(name, short_run, setup=["export OMP_THREAD_LIMIT=9"]))[1]
     assert run_job(job, 1)[0].returncode == 0 and program_variables()["OMP_THREAD_LIMIT"] == "9"
 
 
-def jobs_of_a_part(name, core_multiple=1, setup=(), hours=1):
-    """Returns the jobs for 3 processes of 2 threads, in a shared queue on a cluster's first machine."""
-    cluster = example(name)
-    cluster["queues"] = [{"name": "small", "machine": next(iter(cluster["machines"])), "shared": True,
-                          "time_limit_hours": 2, "price_per_core_hour": 1, "core_multiple": core_multiple}]
-    computation = {**example("ocean"), "processes": 3, "threads_per_process": 2, "gib_per_process": 1,
-                   "hours": hours, "clusters": {name: {"setup": list(setup)}}}
-    return submit(write_kits(computation, [cluster]) / name)[1]
+def shared_queue(kind, core_multiple=1):
+    return {"name": "small", "machine": kind, "shared": True, "time_limit_hours": 2,
+            "price_per_core_hour": 1, "core_multiple": core_multiple}
 
 
 def pinned(job, job_cores):
@@ -197,14 +190,16 @@ def pinned(job, job_cores):
     return [list(expand(each.cores)) for each in processes]
 
 
-def check_parts(name, machine):
+def check_parts(name, kind):
     """Whichever cores a job is given, its processes take the first of them in order, or it fails."""
+    machine = example(name)["machines"][kind]
     groups = machine["memory_groups"]
     size = groups * machine["cores_per_group"]
     interleaved = machine.get("core_numbering") == "interleaved"
     draws = random.Random(name)
     # The jobs of one chain are given different cores, and some that the description leaves out.
-    for job, count in zip(cycle(jobs_of_a_part(name, hours=5)), [*range(1, 20), size - 1, size + 7]):
+    _, jobs = submit(example_kit(name, SIX_THREADS, queues=[shared_queue(kind)], hours=5))
+    for job, count in zip(cycle(jobs), [*range(1, 20), size - 1, size + 7]):
         given = draws.sample(range(size + 8), count)
         own = sorted((core for core in given if core < size),
                      key=lambda core: (core % groups if interleaved else 0, core))
@@ -217,7 +212,8 @@ def check_parts(name, machine):
             assert why in result.stderr, (given, result)
 
     # A job that isn't confined fails before its setup lines, even if it pays for all but one core.
-    (job,) = jobs_of_a_part(name, core_multiple=size - 1, setup=["echo set up"])
+    coarse = shared_queue(kind, core_multiple=size - 1)
+    (job,) = submit(example_kit(name, SIX_THREADS, queues=[coarse], setup=["echo set up"]))[1]
     for unconfined in [f"0-{size - 1}", f"0-{2 * size - 1}"]:
         result, processes = run_job(job, 1, FAKE_JOB_CORES=unconfined)
         assert (result.returncode, result.stdout, processes) == (1, "", []), result
@@ -228,7 +224,8 @@ def check_parts(name, machine):
 
     expected = pinned(job, "10-15")
     for line in SHELL_STATES:
-        assert pinned(jobs_of_a_part(name, setup=[line])[0], "10-15") == expected, line
+        (job,) = submit(example_kit(name, SIX_THREADS, queues=[shared_queue(kind)], setup=[line]))[1]
+        assert pinned(job, "10-15") == expected, line
 
 
 def main():
@@ -245,11 +242,11 @@ def main():
         check_failures(kits / name, job_count)
         check_setup(name, whole_machines=True)
         check_variables(name, whole_machines=True)
-        check_parts(name, machine)
+        check_parts(name, kind)
         # One run goes on from a checkpoint, and one from the end of a shorter run.
         for steps_done, jobs_left in [(5250, {"aurora": 3, "boreas": 1}), (5107, {"aurora": 3, "boreas": 2})]:
             rest = {**computation, "steps_done": steps_done}
-            check_chain(write_kits(rest, [example(name)]) / name, rest, machine, jobs_left[name])
+            check_chain(example_kit(name, rest), rest, machine, jobs_left[name])
     # Aurora's shared queue is the cheapest for these, unless they ask for whole machines.
     check_setup("aurora", whole_machines=False)
     check_variables("aurora", whole_machines=False)
@@ -259,8 +256,8 @@ def main():
                "REQUEUE", "ARRAY_INX"]
     check_presets(kits / "aurora", [f"SBATCH_{name}" for name in planned], kept=("SBATCH_QOS",))
     # With no checkpoints, it takes the queue that needs --qos=long.
-    undivided = write_kits({**computation, "checkpoint_every": None}, [example("aurora")])
-    check_presets(undivided / "aurora", ["SBATCH_QOS"])
+    undivided = example_kit("aurora", computation, checkpoint_every=None)
+    check_presets(undivided, ["SBATCH_QOS"])
 
 
 main()
