@@ -23,6 +23,8 @@ FAKES = {"sbatch": "scheduler", "qsub": "scheduler", "srun": "launcher", "mpiexe
          "scontrol": "scontrol", "taskset": "taskset"}
 # A base for `example_kit`: one job of two processes, on one whole machine.
 SHORT_RUN = {"processes": 2, "hours": 1, "whole_machines": True, "setup": []}
+# Setup lines that leave the shell in a state that could upset the rest of a job.
+SHELL_STATES = [":", "set -C", "set +e", "set -fu -o pipefail", "set -a", "IFS=1", "set -- a b"]
 
 Job = namedtuple("Job", "script text after env presets")
 Process = namedtuple("Process", "host folder threads cores command")
@@ -126,6 +128,11 @@ def submit(kit, /, *arguments, **env):
     jobs = submitted()
     assert all(job.script.parent == kit for job in jobs)
     return result, jobs
+
+
+def links(jobs):
+    """Returns each job's script, with the id that it waits for."""
+    return [(job.script.name, job.after) for job in jobs]
 
 
 def advice(result):
