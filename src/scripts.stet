@@ -1,26 +1,19 @@
-// Writes a kit's shell scripts. The parts that never change are in shell/.
+// Writes a kit's shell scripts, each from top to bottom. The pieces that never change are in
+// shell.stet.
 //
 // The scripts' variables begin with jobkit_, because setting one that the researcher has exported
 // would change it for their program too.
 import codec
 import sha256 { Sha256 }
+import ./allocations { Allocation }
+import ./chains { Job }
 import ./clusters { Cluster, Scheduler }
 import ./commands
 import ./computations { Computation }
 import ./parts { Part }
 import ./plans { Plan }
 import ./schedulers
-
-const check_map: Str = embed "shell/check_map.sh"
-const find_hosts: Str = embed "shell/hosts.sh"
-const find_job_cores: Str = embed "shell/job_cores.sh"
-const find_row: Str = embed "shell/process.sh"
-const look_up_places: Str = embed "shell/places.sh"
-const prepare_pinning: Str = embed "shell/pinning.sh"
-const read_profiles: Str = embed "shell/login.sh"
-const search_login_path: Str = embed "shell/login_path.sh"
-const start_process: Str = embed "shell/start.sh"
-const submit_jobs: Str = embed "shell/submit.sh"
+import ./shell
 
 // What a kit's scripts know their own files by. The core map has to match its SHA-256. A script may
 // be edited by hand, so it only has to end with the kit's id, which shows that it's whole.
@@ -36,7 +29,25 @@ pub fn Seal.new(computation: Computation, cluster: Cluster, plan: Plan, core_map
   Seal { ..blank, kit: codec.hex(hash.digest()[..16]) }
 }
 
-// With -p, bash doesn't begin by reading the file in BASH_ENV, which could replace any variable.
+type Script { text: Text = "" }
+
+// Adds one or more whole lines, whether or not the last has its line break.
+fn Script.add(edit self, lines: Str) {
+  @text.add(lines)
+  if not lines.ends_with("\n") { @text.push('\n') }
+}
+
+fn Script.add_blank_line(edit self) { @text.push('\n') }
+
+fn Script.add_indented(edit self, inner: Script) {
+  for line in inner.text.lines() {
+    if not line.is_empty() { @text.add("  ") }
+    @add(line)
+  }
+}
+
+fn Script.add_end(edit self, seal: Seal) { @add("{shell.end_mark} {seal.kit}") }
+
 pub fn job(
   computation: Computation,
   cluster: Cluster,
@@ -47,108 +58,125 @@ pub fn job(
   scheduler = cluster.scheduler
   site = computation.site(cluster.name)
   steps = plan.chain.job(number)
-  name = "{computation.name}-{number}"
-  setup = (cluster.setup + site.setup).map(line => "{line}\n").join("")
-  (find_cores, pass_cores): (Text, Str) = match plan.allocation {
-    :whole(_) => ("", "")
-    :part(part) => (job_cores(part), ` "$jobkit_job_cores"`)
-  }
 
-  launch = """
-    jobkit_kit={seal.kit}
-    jobkit_map=$JOBKIT_DIR/core-map.tsv
-    jobkit_map_sum={seal.core_map}
-    jobkit_machines={plan.allocation.machines()}
-    list_machines() \{ {schedulers.list_machines(scheduler)}; }
+  // With -p, bash doesn't begin by reading the file in BASH_ENV, which could replace any variable.
+  var script = Script {}
+  script.add("#!/bin/bash -p")
+  script.add(
+    schedulers.directives(scheduler, plan, steps, "{computation.name}-{number}", site.account)
+  )
+  script.add_blank_line()
+  script.add("# Job {number} of {plan.chain.jobs} runs steps {steps.first} to {steps.last}.")
+  script.add("set +p")
+  script.add(log_in(scheduler))
+  script.add_blank_line()
 
-    {check_map}
-    {find_hosts}
-    {start_process}
-    {schedulers.launcher(scheduler, plan.allocation.processes())} \\
-      sh -c "$jobkit_start" "$JOBKIT_DIR/process.sh" {steps.first} {steps.last}{pass_cores}
-    """
-  """
-    #!/bin/bash -p
-    {schedulers.directives(scheduler, plan, steps, name, site.account)}
-    # Job {number} of {plan.chain.jobs} runs steps {steps.first} to {steps.last}.
-    set +p
-    {log_in(scheduler)}
-    set -e
-    : "$\{JOBKIT_DIR:?start this job with submit.sh}"
-    cd {schedulers.work_folder(scheduler)}
-    {find_cores}{setup}
-    # This is a subshell, so that its trap doesn't replace one that was set above.
-    (
-    {indented(launch)})
-    # End of kit {seal.kit}
+  script.add("set -e")
+  script.add(`: "${JOBKIT_DIR:?start this job with submit.sh}"`)
+  script.add("cd {schedulers.work_folder(scheduler)}")
+  if plan.allocation is :part(part) { script.add_job_cores(part) }
+  for line in cluster.setup + site.setup { script.add(line) }
+  script.add_blank_line()
 
-    """
+  script.add("# This is a subshell, so that its trap doesn't replace one that was set above.")
+  script.add("(")
+  script.add_indented(launch(scheduler, plan.allocation, steps, seal))
+  script.add(")")
+  script.add_end(seal)
+  script.text
 }
 
 // Slurm starts a job with the variables that it was submitted with, which outrank a profile's. PBS
 // starts it with a few defaults, such as a bare PATH, and leaves the rest to the profiles.
 fn log_in(scheduler: Scheduler) -> Text {
   match scheduler {
-    :slurm => "jobkit_kept=$(compgen -e)\n\n{read_profiles}\n{search_login_path}"
-    :pbs => "jobkit_kept=\n\n{read_profiles}"
+    :slurm => "jobkit_kept=$(compgen -e)\n\n{shell.read_profiles}\n{shell.search_login_path}"
+    :pbs => "jobkit_kept=\n\n{shell.read_profiles}"
   }
 }
 
 // The job finds its cores, and not each process, since a launcher may start those anywhere.
-fn job_cores(part: Part) -> Text {
+fn Script.add_job_cores(edit self, part: Part) {
   stride = match part.machine.core_numbering {
     :blocks => 1
     :interleaved => Int(part.machine.memory_groups)
   }
 
-  """
-
-    jobkit_machine_cores={part.machine.cores()}
-    jobkit_stride={stride}
-    jobkit_job_threads={part.threads()}
-    jobkit_charged_cores={part.charged_cores()}
-
-    {find_job_cores}
-
-    """
+  @add_blank_line()
+  @add("jobkit_machine_cores={part.machine.cores()}")
+  @add("jobkit_stride={stride}")
+  @add("jobkit_job_threads={part.threads()}")
+  @add("jobkit_charged_cores={part.charged_cores()}")
+  @add_blank_line()
+  @add(shell.find_job_cores)
+  @add_blank_line()
 }
 
-fn indented(script: Str) -> Text {
-  script.lines().map(line => if line.is_empty() { "\n" } else { "  {line}\n" }).join("")
+// The end of a job, which checks the kit and starts process.sh for each rank.
+fn launch(scheduler: Scheduler, allocation: Allocation, steps: Job, seal: Seal) -> Script {
+  var script = Script {}
+  script.add("jobkit_kit={seal.kit}")
+  script.add("jobkit_map=$JOBKIT_DIR/core-map.tsv")
+  script.add("jobkit_map_sum={seal.core_map}")
+  script.add("jobkit_machines={allocation.machines()}")
+  script.add("list_machines() \{ {schedulers.list_machines(scheduler)}; }")
+  script.add_blank_line()
+
+  script.add(shell.check_map)
+  script.add_blank_line()
+  script.add(shell.list_hosts)
+  script.add_blank_line()
+  script.add(shell.define_start)
+  script.add_blank_line()
+
+  var arguments = "{steps.first} {steps.last}"
+  if allocation is :part(_) { arguments.add(` "$jobkit_job_cores"`) }
+  script.add("{schedulers.launcher(scheduler, allocation.processes())} \\")
+  script.add(`  sh -c "$jobkit_start" "$JOBKIT_DIR/process.sh" ` + arguments)
+  script
 }
 
 // The command is kept here, and not in each job, so that no launcher can take one of its words,
 // such as `:`, for its own.
 pub fn process(computation: Computation, cluster: Cluster, plan: Plan, seal: Seal) -> Text {
-  (operand, look_up): (Str, Text) = match plan.allocation {
-    :whole(_) => ("", "")
-    :part(_) => (" JOB_CORES", "{look_up_places}\n")
-  }
+  is_part = plan.allocation is :part(_)
 
-  """
+  var script = Script {}
+  script.add("""
     #!/bin/sh
-    # usage: process.sh FIRST_STEP LAST_STEP{operand}
+    # usage: process.sh FIRST_STEP LAST_STEP{if is_part { " JOB_CORES" } else { "" }}
     # A job starts this once for each process, which it pins to that rank's cores in the core map.
     set -eu
     jobkit_rank={schedulers.rank(cluster.scheduler)}
     jobkit_threads={computation.threads_per_process}
     jobkit_map_sum={seal.core_map}
-    {find_row}{check_map}if [ -z "$jobkit_cores" ]; then
-      echo "rank $jobkit_rank isn't in the core map" >&2
-      exit 1
-    fi
+    """)
+  script.add(shell.read_steps)
+  script.add_blank_line()
 
-    {look_up}{prepare_pinning}exec taskset -c "$jobkit_cores" {commands.shell_line(computation.command)}
-    # You may edit the command above, but jobs need the next line.
-    # End of kit {seal.kit}
+  script.add(shell.find_row)
+  script.add(shell.check_map)
+  script.add(shell.check_rank)
+  script.add_blank_line()
 
-    """
+  if is_part {
+    script.add(shell.look_up_places)
+    script.add_blank_line()
+  }
+
+  script.add(shell.prepare_pinning)
+  script.add(`exec taskset -c "$jobkit_cores" ` + commands.shell_line(computation.command))
+  script.add("# You may edit the command above, but jobs need the next line.")
+  script.add_end(seal)
+  script.text
 }
 
 pub fn submit(computation: Computation, cluster: Cluster, plan: Plan, seal: Seal) -> Text {
   has_account = computation.site(cluster.name).account is not none
   variables = schedulers.overriding_variables(cluster.scheduler, plan.queue, has_account)
-  """
+
+  var script = Script {}
+  script.add("""
     #!/bin/sh
     # usage: submit.sh [FIRST_JOB [AFTER_ID]]
     # Submits the jobs so that each waits for the one before it to succeed. Run it from the folder
@@ -159,9 +187,13 @@ pub fn submit(computation: Computation, cluster: Cluster, plan: Plan, seal: Seal
     submit() \{
       {schedulers.submit(cluster.scheduler)}
     }
+    """)
+  script.add_blank_line()
 
-    # If these were set, they would override what the job scripts ask for.
-    {variables.chunks(4).map(names => "unset {names.join(" ")}\n").join("")}
-    {submit_jobs}
-    """
+  script.add("# If these were set, they would override what the job scripts ask for.")
+  for names in variables.chunks(4) { script.add("unset {names.join(" ")}") }
+  script.add_blank_line()
+
+  script.add(shell.submit_jobs)
+  script.text
 }

@@ -18,7 +18,7 @@ fi
 
 while [ "$jobkit_number" -le "$jobkit_jobs" ]; do
   jobkit_job=$JOBKIT_DIR/job-$jobkit_number.sh
-  if ! grep -qx "# End of kit $jobkit_kit" "$jobkit_job"; then
+  if ! grep -qx "@END_MARK@ $jobkit_kit" "$jobkit_job"; then
     stop "the kit has changed: $jobkit_job is missing, cut short or not its own. Put it back first."
   fi
 

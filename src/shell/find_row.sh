@@ -1,8 +1,3 @@
-jobkit_first_step=$1
-jobkit_last_step=$2
-jobkit_restart_step=$((jobkit_first_step - 1))
-jobkit_step_count=$((jobkit_last_step - jobkit_restart_step))
-
 # The map is checked after it's read, in case it was replaced in between.
 jobkit_map=$(dirname -- "$0")/core-map.tsv
 jobkit_cores=$(awk -v rank="$jobkit_rank" '$1 == rank { print $4; exit }' < "$jobkit_map") || jobkit_cores=
