@@ -3,12 +3,18 @@ import ./allocations { Allocation }
 import ./parts { Part }
 import ./placements { Placement }
 
-pub table heading(allocation: Allocation) -> Str {
+// Passes on the heading, and then each rank's row.
+pub fn each_line<E>(allocation: Allocation, handle: fn(Str) fails E) {
+  handle(heading(allocation))
+  for rank in 0..allocation.processes() { handle(row(allocation, rank)) }
+}
+
+table heading(allocation: Allocation) -> Str {
   :whole(_) => "rank\tmachine\tmemory_groups\tcores\n"
   :part(_)  => "rank\tmachine\tmemory_groups\tjob_cores\n"
 }
 
-pub fn row(allocation: Allocation, rank: Size) -> Text {
+fn row(allocation: Allocation, rank: Size) -> Text {
   match allocation {
     :whole(placement) => whole_row(placement, rank)
     :part(part) => part_row(part, rank)

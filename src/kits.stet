@@ -2,6 +2,7 @@
 import file_trees { TreeWriter }
 import sha256 { Sha256 }
 import system
+import ./allocations { Allocation }
 import ./computations { Computation }
 import ./core_maps
 import ./estimates { Outcome }
@@ -25,32 +26,30 @@ pub fn save(folder: Path, computation: Computation, outcomes: [Outcome]) {
 
 fn add_kit(edit tree: TreeWriter, computation: Computation, outcome: Outcome) {
   plan = outcome.plan else return
-  kit = outcome.cluster.name
+  cluster = outcome.cluster
+  kit = cluster.name
   tree.add_folder(kit)
   tree.add_file("{kit}/estimate.txt", fill: add => add(estimates.estimate(computation, outcome)))
-  var map_hash = Sha256.new()
-  tree.add_file("{kit}/core-map.tsv", fill: add => {
-    heading = core_maps.heading(plan.allocation)
-    map_hash.add(heading)
-    add(heading)
-    for rank in 0..plan.allocation.processes() {
-      row = core_maps.row(plan.allocation, rank)
-      map_hash.add(row)
-      add(row)
-    }
-  })
+  map_hash = add_core_map(edit tree, "{kit}/core-map.tsv", plan.allocation)
 
-  seal = Seal(computation, outcome.cluster, plan, map_hash)
-  add_script(edit tree, "{kit}/submit.sh", scripts.submit(computation, outcome.cluster, plan, seal))
-  add_script(
-    edit tree,
-    "{kit}/process.sh",
-    scripts.process(computation, outcome.cluster, plan, seal),
-  )
+  seal = Seal(computation, cluster, plan, map_hash)
+  add_script(edit tree, "{kit}/submit.sh", scripts.submit(computation, cluster, plan, seal))
+  add_script(edit tree, "{kit}/process.sh", scripts.process(computation, cluster, plan, seal))
   for number in 1..=plan.chain.jobs {
-    script = scripts.job(computation, outcome.cluster, plan, seal, number)
+    script = scripts.job(computation, cluster, plan, seal, number)
     add_script(edit tree, "{kit}/job-{number}.sh", script)
   }
+}
+
+// Returns the hash of what was written. A map can have millions of rows, so it's never held whole.
+fn add_core_map(edit tree: TreeWriter, name: Str, allocation: Allocation) -> Sha256 {
+  var hash = Sha256.new()
+  tree.add_file(name, fill: add => core_maps.each_line(allocation, line => {
+    hash.add(line)
+    add(line)
+  }))
+
+  hash
 }
 
 fn add_script(edit tree: TreeWriter, name: Str, script: Str) {
