@@ -120,7 +120,7 @@ a list of `queues`.
 
 A cluster is refused if a directive would override the plan, by setting a job's queue, account,
 machines, processes, memory or time, or how it's started, restarted or chained.
-[src/overrides.stet](src/overrides.stet) lists those options. Any other is passed on as it is.
+[src/directives.stet](src/directives.stet) lists those options. Any other is passed on as it is.
 
 In either kind of description, a `setup` line is refused if it begins with `#SBATCH` or `#PBS` after
 any blanks. The scheduler wouldn't read it there, so such options belong in a queue's `directives`.

@@ -1,8 +1,7 @@
 // What a cluster's staff say about it: its machines, their memory groups, and its queues.
 import json { Json }
-import ./values { Count, Gib, Hours, Line, Minutes, Name, SetupLine, Thousandths }
-
-pub type Scheduler = slurm | pbs
+import ./directives { SetupLine }
+import ./values { Count, Gib, Hours, Line, Minutes, Name, Scheduler, Thousandths }
 
 // How the operating system numbers cores: one memory group after another, or round the groups in
 // turn.

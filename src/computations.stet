@@ -1,7 +1,8 @@
 // What a researcher says about a computation.
 import json { Json }
 import ./commands { Word }
-import ./values { Count, Gib, Hours, Name, Seconds, SetupLine }
+import ./directives { SetupLine }
+import ./values { Count, Gib, Hours, Name, Seconds }
 
 pub type Steps = Int where it >= 1
 pub type StepsDone = Int where it >= 0

@@ -8,11 +8,10 @@ import json { Json }
 import system
 import ./clusters { Cluster }
 import ./computations { Computation }
+import ./directives
 import ./estimates { Outcome }
 import ./kits
-import ./overrides
 import ./plans
-import ./values
 
 type Files = List<cli.File> where it.size > 0
 
@@ -38,15 +37,8 @@ fn read_description<T: Json + Owned>(file: cli.File) -> T {
 fn check_directives(file: cli.File, cluster: Cluster) {
   for queue in cluster.queues {
     for directive in queue.directives {
-      // Each is written after a prefix, and a second one would make it a comment.
-      if values.directive_prefix(directive) is some(prefix) {
-        problem = "queue {queue.name}'s directives can't begin with {prefix}. Leave that out"
-        fail Failure.bad_input("{file.text()}: {problem}")
-      }
-
-      option = overrides.first_in(cluster.scheduler, directive) else continue
-      problem = "queue {queue.name}'s directives can't have {option}, which would override the plan"
-      fail Failure.bad_input("{file.text()}: {problem}")
+      why = directives.refusal(cluster.scheduler, directive) else continue
+      fail Failure.bad_input("{file.text()}: queue {queue.name}'s directives {why}")
     }
   }
 }

@@ -1,13 +1,15 @@
-// All that differs between Slurm and PBS.
+// All that a kit's scripts say differently for Slurm and for PBS. The rules for directives differ
+// too, and are in directives.stet.
 import ./allocations { Allocation }
 import ./chains { Job }
-import ./clusters { Queue, Scheduler }
-import ./overrides
+import ./directives
 import ./plans { Plan }
+import ./shell
+import ./values { Scheduler }
 
 // Returns the lines that ask the scheduler for a job's machines, memory and time. A job is never
 // restarted automatically, as that would repeat steps.
-pub fn directives(scheduler: Scheduler, plan: Plan, job: Job, name: Str, account: Str?) -> Text {
+pub fn request(scheduler: Scheduler, plan: Plan, job: Job, name: Str, account: Str?) -> Text {
   allocation = plan.allocation
   time = "{(job.minutes / 60).zero_pad(2)}:{(job.minutes % 60).zero_pad(2)}:00"
   var options: List<Text> = match scheduler {
@@ -36,7 +38,7 @@ pub fn directives(scheduler: Scheduler, plan: Plan, job: Job, name: Str, account
   // Both schedulers spell this option the same way.
   if account is some(charged) { options.push("-A {charged}") }
   for option in plan.queue.directives { options.push(option) }
-  options.map(option => "{directive_prefix(scheduler)} {option}\n").join("")
+  options.map(option => "{directives.prefix(scheduler)} {option}\n").join("")
 }
 
 fn slurm_cores(allocation: Allocation) -> Text {
@@ -68,9 +70,14 @@ fn pbs_chunk(allocation: Allocation, first_machine: Size, machines: Int) -> Text
   "{machines}:ncpus={cores}:{layout}:mem={allocation.mib_per_machine()}mb"
 }
 
-table directive_prefix(scheduler: Scheduler) -> Str {
-  :slurm => "#SBATCH"
-  :pbs   => "#PBS"
+// The lines that read the login profiles. Slurm starts a job with the variables that it was
+// submitted with, which outrank a profile's. PBS starts it with a few defaults, such as a bare
+// PATH, and leaves the rest to the profiles.
+pub fn log_in(scheduler: Scheduler) -> Text {
+  match scheduler {
+    :slurm => "jobkit_kept=$(compgen -e)\n\n{shell.read_profiles}\n{shell.search_login_path}"
+    :pbs => "jobkit_kept=\n\n{shell.read_profiles}"
+  }
 }
 
 // The folder that the job was submitted from.
@@ -102,24 +109,6 @@ pub table rank(scheduler: Scheduler) -> Str {
   :slurm => `$SLURM_PROCID`
   :pbs   => `${OMPI_COMM_WORLD_RANK:-${PMI_RANK:-$PMIX_RANK}}`
 }
-
-// The variables that would outrank a script's directives, if they're set where it's submitted. With
-// no account in the script, SBATCH_ACCOUNT is the researcher's default, and is left alone.
-pub fn overriding_variables(scheduler: Scheduler, queue: Queue, has_account: Bool) -> List<Text> {
-  match scheduler {
-    :slurm => {
-      var names = slurm_variables.words().map(name => "SBATCH_{name}")
-      if has_account { names.push("SBATCH_ACCOUNT") }
-      names + queue.directives.flat_map(directive => overrides.slurm_variables_against(directive))
-    }
-    :pbs => ["PBS_DPREFIX"]  // qsub would look for another prefix, and skip every directive.
-  }
-}
-
-const slurm_variables = """
-  PARTITION TIMELIMIT MEM_PER_NODE MEM_PER_CPU MEM_PER_GPU EXCLUSIVE OVERCOMMIT DISTRIBUTION
-  CORE_SPEC THREAD_SPEC CPUS_PER_GPU TRES_PER_TASK SPREAD_JOB USE_MIN_NODES REQUEUE ARRAY_INX WAIT
-  """
 
 // A command that submits the script $1 and prints its id. If $2 is an id, the job only starts once
 // that one has succeeded. The job has to inherit JOBKIT_DIR.

@@ -7,13 +7,15 @@ import codec
 import sha256 { Sha256 }
 import ./allocations { Allocation }
 import ./chains { Job }
-import ./clusters { Cluster, Scheduler }
+import ./clusters { Cluster }
 import ./commands
 import ./computations { Computation }
+import ./directives
 import ./parts { Part }
 import ./plans { Plan }
 import ./schedulers
 import ./shell
+import ./values { Scheduler }
 
 // What a kit's scripts know their own files by. The core map has to match its SHA-256. A script may
 // be edited by hand, so it only has to end with the kit's id, which shows that it's whole.
@@ -58,17 +60,16 @@ pub fn job(
   scheduler = cluster.scheduler
   site = computation.site(cluster.name)
   steps = plan.chain.job(number)
+  name = "{computation.name}-{number}"
 
   // With -p, bash doesn't begin by reading the file in BASH_ENV, which could replace any variable.
   var script = Script {}
   script.add("#!/bin/bash -p")
-  script.add(
-    schedulers.directives(scheduler, plan, steps, "{computation.name}-{number}", site.account)
-  )
+  script.add(schedulers.request(scheduler, plan, steps, name, site.account))
   script.add_blank_line()
   script.add("# Job {number} of {plan.chain.jobs} runs steps {steps.first} to {steps.last}.")
   script.add("set +p")
-  script.add(log_in(scheduler))
+  script.add(schedulers.log_in(scheduler))
   script.add_blank_line()
 
   script.add("set -e")
@@ -84,15 +85,6 @@ pub fn job(
   script.add(")")
   script.add_end(seal)
   script.text
-}
-
-// Slurm starts a job with the variables that it was submitted with, which outrank a profile's. PBS
-// starts it with a few defaults, such as a bare PATH, and leaves the rest to the profiles.
-fn log_in(scheduler: Scheduler) -> Text {
-  match scheduler {
-    :slurm => "jobkit_kept=$(compgen -e)\n\n{shell.read_profiles}\n{shell.search_login_path}"
-    :pbs => "jobkit_kept=\n\n{shell.read_profiles}"
-  }
 }
 
 // The job finds its cores, and not each process, since a launcher may start those anywhere.
@@ -173,7 +165,7 @@ pub fn process(computation: Computation, cluster: Cluster, plan: Plan, seal: Sea
 
 pub fn submit(computation: Computation, cluster: Cluster, plan: Plan, seal: Seal) -> Text {
   has_account = computation.site(cluster.name).account is not none
-  variables = schedulers.overriding_variables(cluster.scheduler, plan.queue, has_account)
+  variables = directives.overriding_variables(cluster.scheduler, plan.queue.directives, has_account)
 
   var script = Script {}
   script.add("""

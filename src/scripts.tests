@@ -1,6 +1,6 @@
 import json
 import ./clusters { Queue }
-import ./overrides
+import ./directives
 import ./plans
 import ./samples { aurora, aurora_json, boreas, ocean, ocean_json }
 import ./values { Line }
@@ -88,7 +88,7 @@ test "what would override the plan is kept out both as a directive and as a vari
     ("--distribution", "SBATCH_DISTRIBUTION"),
   )
 
-  expect overrides.first_in(:slurm, each("{option}=x", "--qos=long '{option}' x")) == option
+  expect directives.first_override(:slurm, each("{option}=x", "--qos=long '{option}' x")) == option
   expect cleared_for([]).has(variable)
 }
 

@@ -11,6 +11,8 @@ pub type Gib = Thousandths where 0.001 <= it <= 1_000_000_000
 pub type Minutes = Int where 0 <= it <= 60_000_000
 pub type Seconds = Int where 1 <= it <= 3_600_000_000
 
+pub type Scheduler = slurm | pbs
+
 // Names go into file names and scheduler directives, where nothing can be quoted.
 pub type Name = Text
   where is_name(it), "must start with a letter or a digit, and hold only those, '.', '_' and '-'"
@@ -20,20 +22,10 @@ pub type Line = Text
   where it.bytes.all(byte => byte >= ' ' or byte == '\t'),
     "must be one line, with no control characters"
 
-// Setup lines come after a job's first command, where a scheduler no longer reads directives.
-pub type SetupLine = Line
-  where directive_prefix(it) is none,
-    "can't begin with #SBATCH or #PBS. Such options belong in a queue's directives"
-
 fn is_name(text: Str) -> Bool {
   first = text.bytes.first() else return false
   (first.is_letter() or first.is_digit())
     and text.bytes.all(byte => byte.is_letter() or byte.is_digit() or byte is '.' | '_' | '-')
-}
-
-// Returns the scheduler's prefix that a line begins with, after any blanks.
-pub fn directive_prefix(line: Str) -> Str? {
-  ["#SBATCH", "#PBS"].first_where(prefix => line.trim_start().starts_with(prefix))
 }
 
 expect is_name("a") and is_name("7-day_v1.2")

@@ -4,8 +4,8 @@ import ./plans
 import ./samples { boreas, ocean }
 import ./schedulers
 
-fn slurm(directive: Str) -> Text? { first_in(:slurm, directive) }
-fn pbs(directive: Str) -> Text? { first_in(:pbs, directive) }
+fn slurm(directive: Str) -> Text? { first_override(:slurm, directive) }
+fn pbs(directive: Str) -> Text? { first_override(:pbs, directive) }
 
 test "Slurm's options are found however they're written" {
   expect slurm(each("--mem=999G", "--mem 999G", `"--mem=1"`, `--m\em=1`, "--qos=a\t--mem=1"))
@@ -120,8 +120,8 @@ test "all that a job asks for is protected, but for its name and its log" {
   queue = Queue { ..boreas().queues[1], shared: each(false, true) }
   computation = Computation { ..ocean(), processes: 2 }
   plan = plans.cheapest(computation, Cluster { ..boreas(), queues: [queue] }) else panic("it fits")
-  lines = schedulers.directives(scheduler, plan, plan.chain.job(1), "job", "account")
-  open = lines.lines().filter(line => first_in(scheduler, line) is none).join(", ")
+  lines = schedulers.request(scheduler, plan, plan.chain.job(1), "job", "account")
+  open = lines.lines().filter(line => first_override(scheduler, line) is none).join(", ")
   expect open == match scheduler {
     :slurm => "#SBATCH --job-name=job, #SBATCH --no-requeue, #SBATCH --output=job.%j.log"
     :pbs => "#PBS -N job, #PBS -j oe"
