@@ -4,12 +4,10 @@
 // the kits.
 import cli
 import io
-import json { Json }
 import system
-import ./clusters { Cluster }
 import ./computations { Computation }
-import ./directives
 import ./estimates { Outcome }
+import ./inputs { Inputs }
 import ./kits
 import ./plans
 
@@ -29,57 +27,6 @@ Options is cli.Cli {
 // The ways that a run can fail.
 type Failure = nothing_fits | bad_input(Text) | write_failed(Text)
 
-fn read_description<T: Json + Owned>(file: cli.File) -> T {
-  contents = io.read(file.path()) catch e { fail Failure.bad_input(e.unquoted()) }
-  json.decode_strict<T>(contents) catch e { fail Failure.bad_input("{file.text()}: {e}") }
-}
-
-fn check_directives(file: cli.File, cluster: Cluster) {
-  for queue in cluster.queues {
-    for directive in queue.directives {
-      why = directives.refusal(cluster.scheduler, directive) else continue
-      fail Failure.bad_input("{file.text()}: queue {queue.name}'s directives {why}")
-    }
-  }
-}
-
-fn read_clusters(files: [cli.File]) -> List<Cluster> {
-  var all = List<Cluster>()
-  for file in files {
-    cluster = read_description<Cluster>(file)
-    check_directives(file, cluster)
-
-    // A kit's folder is named after its cluster, and some disks ignore case.
-    if all.any(earlier => earlier.name.equals_no_case_ascii(cluster.name)) {
-      fail Failure.bad_input("{file.text()}: there's already a cluster named {cluster.name}")
-    }
-
-    all.push(cluster)
-  }
-
-  all
-}
-
-// An entry may be meant for another run's clusters, but one that's wrong only in case is a slip.
-fn check_entries(file: cli.File, computation: Computation, given: [Cluster]) {
-  var ignored = List<Text>()
-  for name, _ in computation.clusters {
-    entry = "{file.text()}: the clusters entry \"{name}\""
-    cluster = given.first_where(each => each.name.equals_no_case_ascii(name)) else {
-      ignored.push(entry)
-      continue
-    }
-
-    if cluster.name != name {
-      fail Failure.bad_input("{entry} differs only in case from the cluster {cluster.name}")
-    }
-  }
-
-  for entry in ignored {
-    Log.line("jobkit: {system.unquoted_line(entry)} matches no given cluster, so it's ignored")
-  }
-}
-
 fn print(text: Str) {
   io.with_stdout(add => add(text)) catch e {
     fail Failure.write_failed("the output is incomplete: {e.text()}")
@@ -93,11 +40,16 @@ fn save_kits(folder: cli.File, computation: Computation, outcomes: [Outcome]) {
 }
 
 fn run(options: Options) {
-  computation = read_description<Computation>(options.computation)
-  given = read_clusters(options.clusters)
-  check_entries(options.computation, computation, given)
+  Inputs { computation, clusters, warnings } = inputs.read_all(
+    options.computation, options.clusters,
+  ) catch e {
+    fail Failure.bad_input(e.message)
+  }
 
-  outcomes = given.map(cluster => Outcome { cluster, plan: plans.cheapest(computation, cluster) })
+  for warning in warnings { Log.line("jobkit: {system.unquoted_line(warning)}") }
+
+  outcomes =
+    clusters.map(cluster => Outcome { cluster, plan: plans.cheapest(computation, cluster) })
   print(estimates.report(computation, outcomes))
   if outcomes.all(outcome => outcome.plan is none) { fail Failure.nothing_fits }
   if options.out is some(folder) { save_kits(folder, computation, outcomes) }
