@@ -3,7 +3,8 @@ import unicode
 import ./allocations { Allocation }
 import ./clusters { Cluster, Queue }
 import ./computations { Computation }
-import ./plans { Misfit, Plan }
+import ./misfits { Misfit }
+import ./plans { Plan }
 import ./values
 
 // One cluster, and the plan for it if any of its queues fits.

@@ -1,11 +1,11 @@
 // Tries a computation in each queue, and chooses the cheapest that fits.
 import ./allocations { Allocation }
+import ./allocator { allocate, allows_machines, can_share, can_use, is_right_kind, need_of }
 import ./chains { Chain, Work }
 import ./clusters { Cluster, Machine, Queue }
 import ./computations { Computation, Steps }
-import ./packing { Need, Pool }
-import ./parts { Part }
-import ./placements { Placement }
+import ./misfits { Misfit }
+import ./packing { Pool }
 import ./values { Count }
 
 pub type Plan {
@@ -19,16 +19,6 @@ pub type Plan {
   claim @chain.limit_minutes == @queue.limit_minutes() and @chain.jobs <= @queue.max_jobs
   claim @core_minutes == @allocation.charged_cores() * @chain.minutes()
 
-pub type Misfit =
-  | too_few_cores(has: Int)
-  | too_little_memory(has_mib: Int)
-  | too_few_machines(needed: Int, allowed: Int)
-  | too_few_processes(min_machines: Int)
-  | too_many_cores(needed: Int, allowed: Int)
-  | too_little_time(needed_minutes: Int)
-  | too_many_jobs(needed: Int)
-  | too_large_to_price
-
 pub type Verdict = fits(Plan) | refused(Misfit)
 
 // A price is in millionths of the cluster's unit for an hour, and time is in minutes.
@@ -38,7 +28,8 @@ pub const cost_per_unit = 60_000_000
 pub fn Plan.cost(self) -> i128 {
   claim result >= 0
 
-  // Every core of every whole machine is paid for, at the queue's price, for each job's minutes.
+  // Each job's minutes are paid for at the queue's price, on every core of its whole machines, or
+  // on the cores that its part is charged for.
   spec cores = match @allocation {
     :whole(placement) =>
       placement.machines * placement.machine.memory_groups * placement.machine.cores_per_group
@@ -48,13 +39,6 @@ pub fn Plan.cost(self) -> i128 {
   claim result == cores * @chain.minutes_of_first(@chain.jobs) * @queue.price_per_core_hour.units
 
   i128(@core_minutes) * @queue.price_per_core_hour.units
-}
-
-pub fn need_of(computation: Computation) -> Need {
-  claim result.threads == computation.threads_per_process
-  claim result.gib == computation.gib_per_process
-
-  Need { threads: computation.threads_per_process, gib: computation.gib_per_process }
 }
 
 // A run with no stated steps is one long step.
@@ -75,120 +59,7 @@ pub fn work_of(computation: Computation) -> Work {
   }
 }
 
-spec fn allows_machines(queue: Queue, machine: Machine, machines: Int) -> Bool {
-  queue.min_machines <= machines <= machine.count and machines <= (queue.max_machines else machines)
-}
-
 spec fn allows_cores(queue: Queue, cores: Int) -> Bool { cores <= (queue.max_cores else cores) }
-
-// Whether the processes can run on this many machines, and leave none of them idle.
-spec fn can_use(computation: Computation, queue: Queue, machine: Machine, machines: Int) -> Bool {
-  allows_machines(queue, machine, machines)
-    and machines <= computation.processes
-    and computation.processes <= machines * packing.capacity(machine, need_of(computation))
-}
-
-// Uses as few machines as the queue allows, since each is charged in full.
-fn place(computation: Computation, queue: Queue, machine: Machine) -> Placement {
-  claim if succeeds { can_use(computation, queue, machine, result.machines) }
-  claim every machines: Count {
-    if can_use(computation, queue, machine, machines) { succeeds and result.machines <= machines }
-  }
-
-  need = need_of(computation)
-  if need.threads > machine.cores() { fail Misfit.too_few_cores(machine.cores()) }
-  if need.gib > machine.gib() { fail Misfit.too_little_memory(machine.mib()) }
-
-  processes = computation.processes
-  needed = max(processes.ceil_div(packing.capacity(machine, need)), queue.min_machines)
-  allowed = min(machine.count, queue.max_machines else machine.count)
-  if needed > allowed { fail Misfit.too_few_machines(needed, allowed) }
-  if needed > processes { fail Misfit.too_few_processes(queue.min_machines) }
-  Placement(machine, need, processes, needed)
-}
-
-// Whether the run may take part of a machine, and be charged for this many cores.
-spec fn can_share(computation: Computation, queue: Queue, machine: Machine, cores: Int) -> Bool {
-  need = need_of(computation)
-  queue.shared
-    and not computation.whole_machines
-    and parts.is_charge(machine, need, computation.processes, queue.core_multiple else 1, cores)
-}
-
-// Returns the part of a machine that the run takes, if it does.
-fn share(computation: Computation, queue: Queue, machine: Machine) -> Part? {
-  claim if result is some(part) {
-    part.machine == machine
-      and part.need == need_of(computation)
-      and part.processes == computation.processes
-      and can_share(computation, queue, machine, part.charged_cores())
-      and (part.charged_cores() < machine.cores() or not can_use(computation, queue, machine, 1))
-  }
-
-  claim every cores: Int {
-    if can_share(computation, queue, machine, cores) {
-      match result {
-        some(part) => part.charged_cores() <= cores
-        none => cores == machine.cores() and can_use(computation, queue, machine, 1)
-      }
-    }
-  }
-
-  if not queue.shared or computation.whole_machines { return none }
-  need = need_of(computation)
-  part = try parts.take_part(machine, need, computation.processes, queue.core_multiple else 1)
-
-  // For the same charge, a whole machine is better, as it keeps each process near its memory.
-  fits_whole = computation.processes <= packing.capacity(machine, need)
-  if fits_whole and part.charged_cores() == machine.cores() { return none }
-  part
-}
-
-// A run takes any part that it may, unless one whole machine holds it for the same charge.
-spec fn is_right_kind(
-  computation: Computation,
-  queue: Queue,
-  machine: Machine,
-  allocation: Allocation,
-) -> Bool {
-  match allocation {
-    :part(part) => can_share(computation, queue, machine, part.charged_cores())
-      and (part.charged_cores() < machine.cores() or not can_use(computation, queue, machine, 1))
-    :whole(placement) => can_use(computation, queue, machine, placement.machines)
-      and every cores: Int {
-        if can_share(computation, queue, machine, cores) {
-          cores == machine.cores() and placement.machines == 1
-        }
-      }
-  }
-}
-
-fn allocate(computation: Computation, queue: Queue, machine: Machine) -> Allocation {
-  claim if succeeds {
-    result.machine() == machine
-      and result.need() == need_of(computation)
-      and result.processes() == computation.processes
-      and allows_machines(queue, machine, result.machines())
-      and is_right_kind(computation, queue, machine, result)
-  }
-
-  claim every cores: Int {
-    if can_share(computation, queue, machine, cores) {
-      succeeds and result.charged_cores() <= cores
-    }
-  }
-
-  claim every machines: Count {
-    if can_use(computation, queue, machine, machines) {
-      succeeds
-        and result.machines() <= machines
-        and result.charged_cores() <= machines * machine.cores()
-    }
-  }
-
-  if share(computation, queue, machine) is some(part) { return :part(part) }
-  :whole(place(computation, queue, machine))
-}
 
 pub fn consider(computation: Computation, queue: Queue, machine: Machine) -> Verdict {
   claim if result is :fits(plan) {
