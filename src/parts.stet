@@ -62,16 +62,6 @@ fn Part.memory_share(self) -> Int {
 
 fn Part.rounded(self, cores: Int) -> Int { min(cores.round_up(@core_multiple), @machine.cores()) }
 
-// The memory to ask for. As on a whole machine, it's only short if the machine has no more, and
-// then by under 1 MiB.
-pub fn Part.mib(self) -> Int {
-  spec shortfall = @processes * @need.gib.units * 1024 - result * 1000  // in thousandths of a MiB
-  claim result <= @machine.mib()
-  claim -1000 < shortfall <= 0 or (0 < shortfall < 1000 and result == @machine.mib())
-
-  min(values.mib_rounded_up(@need.gib * @processes), @machine.mib())
-}
-
 // Returns a thread's place among the job's own cores, counting from 0.
 pub fn Part.place_of(self, rank: Size, thread: Size) -> Int {
   require rank < @processes, thread < @need.threads

@@ -1,3 +1,4 @@
+import ./allocations { Allocation }
 import ./values { Gib }
 
 const rome = Machine { count: 1, memory_groups: 8, cores_per_group: 16, gib_per_group: 30 }
@@ -39,5 +40,6 @@ test "the largest machine and the largest run don't overflow" {
   need = Need { threads: 1, gib: Gib(most) }
   expect take_part(machine, need, most, 1) is none
   part = take_part(machine, need, 65_534, 1) else panic("it fits")
-  expect (part.charged_cores(), part.mib()) == (65_534 * 65_535, 65_534 * most * 1024)
+  expect (part.charged_cores(), Allocation.part(part).mib_per_machine())
+    == (65_534 * 65_535, 65_534 * most * 1024)
 }

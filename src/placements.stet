@@ -41,25 +41,6 @@ pub fn Placement.processes_on(self, machine: Size) -> Size {
   shares.size_of(@processes, @machines, machine)
 }
 
-// The memory to ask for on each machine, which is what the fullest one needs. If that's nearly all
-// that it has, rounding up could ask for too much, so the request may be short by under 1 MiB.
-pub fn Placement.mib_per_machine(self) -> Int {
-  claim result <= @machine.mib()
-  claim every machine in 0..@machines { @is_enough_for(@processes_on(machine), result) }
-
-  // It's no more than rounding up takes.
-  claim (result - 1) * 1000 < @processes_on(0) * @need.gib.units * 1024
-
-  min(values.mib_rounded_up(@need.gib * @processes_on(0)), @machine.mib())
-}
-
-// Whether a request covers this many processes, or else is for the whole machine and is short by
-// less than 1 MiB.
-spec fn Placement.is_enough_for(self, processes: Int, mib: Int) -> Bool {
-  shortfall = processes * @need.gib.units * 1024 - mib * 1000  // This is in thousandths of a MiB.
-  shortfall <= 0 or (shortfall < 1000 and mib == @machine.mib())
-}
-
 fn Placement.seat_of(self, rank: Size) -> Seat {
   require rank < @processes
   claim result.pool < packing.pools(@machine, @need)
@@ -142,25 +123,13 @@ spec fn group_of(machine: Machine, core: Int) -> Int {
   }
 }
 
-// What's asked for is enough for the processes that are really put on a machine, which has that
-// much.
-pub proof fn no_machine_runs_out_of_memory(placement: Placement, machine: Size) {
-  require machine < placement.machines
-
-  spec asked = placement.mib_per_machine()
-  claim placement.is_enough_for(placement.ranks_on(machine, placement.processes), asked)
-  claim asked <= placement.machine.mib()
-
-  ranks_are_consecutive(placement, machine, placement.processes)
-}
-
 // How many of the ranks below `end` are on a machine.
-spec fn Placement.ranks_on(self, machine: Int, end: Int) -> Int {
+pub spec fn Placement.ranks_on(self, machine: Int, end: Int) -> Int {
   if end <= 0 or end > @processes { return 0 }
   @ranks_on(machine, end - 1) + if @machine_of(end - 1) == machine { 1 } else { 0 }
 }
 
-proof fn ranks_are_consecutive(placement: Placement, machine: Size, end: Size) {
+pub proof fn ranks_are_consecutive(placement: Placement, machine: Size, end: Size) {
   require machine < placement.machines, end <= placement.processes
   claim placement.ranks_on(machine, end) == min(
     max(end - shares.first_in(placement.processes, placement.machines, machine), 0),

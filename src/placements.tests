@@ -1,3 +1,4 @@
+import ./allocations { Allocation }
 import ./clusters { CoreNumbering }
 import ./values { Gib, Thousandths }
 
@@ -16,7 +17,7 @@ test "processes are balanced over machines, and then over memory groups" {
   placement = Placement(two_groups_of_four(:blocks), Need { threads: 2, gib: 0.125 }, 5, 2)
   expect List.filled_by(5, rank => (placement.machine_of(rank), cores_of(placement, rank)))
     == [(0, [0, 1]), (0, [2, 3]), (0, [4, 5]), (1, [0, 1]), (1, [4, 5])]
-  expect placement.mib_per_machine() == 384
+  expect Allocation.whole(placement).mib_per_machine() == 384
 }
 
 test "the largest machine can be filled, and its MiB don't overflow" {
@@ -29,7 +30,7 @@ test "the largest machine can be filled, and its MiB don't overflow" {
   }
 
   placement = Placement(machine, Need { threads: 1, gib: Gib(most) }, 65_535, 1)
-  expect placement.mib_per_machine() == 65_535 * most * 1024
+  expect Allocation.whole(placement).mib_per_machine() == 65_535 * most * 1024
 }
 
 test "interleaved cores stay in their memory group" {

@@ -61,11 +61,12 @@ fn pbs_chunks(allocation: Allocation) -> Text {
 }
 
 fn pbs_chunk(allocation: Allocation, first_machine: Size, machines: Int) -> Text {
-  (cores, processes) = match allocation {
-    :whole(placement) => (placement.machine.cores(), Int(placement.processes_on(first_machine)))
-    :part(part) => (part.threads(), Int(part.processes))
+  cores = match allocation {
+    :whole(placement) => placement.machine.cores()
+    :part(part) => part.threads()
   }
 
+  processes = allocation.processes_on(first_machine)
   layout = "mpiprocs={processes}:ompthreads={allocation.need().threads}"
   "{machines}:ncpus={cores}:{layout}:mem={allocation.mib_per_machine()}mb"
 }

@@ -18,8 +18,8 @@ pub proof fn the_machines_are_as_described(
       and sharers * computation.gib_per_process.units
         <= machine.memory_groups * machine.gib_per_group.units
       and sharers * computation.gib_per_process.units * 1024
-        < (placement.mib_per_machine() + 1) * 1000
-      and placement.mib_per_machine() * 1000
+        < (plan.allocation.mib_per_machine() + 1) * 1000
+      and plan.allocation.mib_per_machine() * 1000
         <= machine.memory_groups * machine.gib_per_group.units * 1024
   }
 }
@@ -35,8 +35,9 @@ pub proof fn the_part_is_as_described(computation: Computation, cluster: Cluster
       and part.threads() == threads
       and threads <= part.charged_cores() <= machine.memory_groups * machine.cores_per_group
       and gib <= machine.memory_groups * machine.gib_per_group.units
-      and gib * 1024 < (part.mib() + 1) * 1000
-      and part.mib() * 1000 <= machine.memory_groups * machine.gib_per_group.units * 1024
+      and gib * 1024 < (plan.allocation.mib_per_machine() + 1) * 1000
+      and plan.allocation.mib_per_machine() * 1000
+        <= machine.memory_groups * machine.gib_per_group.units * 1024
   }
 }
 
