@@ -18,7 +18,7 @@ pub fn allocate(computation: Computation, queue: Queue, machine: Machine) -> All
   }
 
   claim every cores: Int {
-    if can_share(computation, queue, machine, cores) {
+    if can_take_part(computation, queue, machine, cores) {
       succeeds and result.charged_cores() <= cores
     }
   }
@@ -31,7 +31,7 @@ pub fn allocate(computation: Computation, queue: Queue, machine: Machine) -> All
     }
   }
 
-  if share(computation, queue, machine) is some(part) { return :part(part) }
+  if part_for(computation, queue, machine) is some(part) { return :part(part) }
   :whole(place(computation, queue, machine))
 }
 
@@ -78,7 +78,7 @@ fn place(computation: Computation, queue: Queue, machine: Machine) -> Placement 
 }
 
 // Whether the run may take part of a machine, and be charged for this many cores.
-pub spec fn can_share(
+pub spec fn can_take_part(
   computation: Computation,
   queue: Queue,
   machine: Machine,
@@ -91,17 +91,17 @@ pub spec fn can_share(
 }
 
 // Returns the part of a machine that the run takes, if it does.
-fn share(computation: Computation, queue: Queue, machine: Machine) -> Part? {
+fn part_for(computation: Computation, queue: Queue, machine: Machine) -> Part? {
   claim if result is some(part) {
     part.machine == machine
       and part.need == need_of(computation)
       and part.processes == computation.processes
-      and can_share(computation, queue, machine, part.charged_cores())
+      and can_take_part(computation, queue, machine, part.charged_cores())
       and (part.charged_cores() < machine.cores() or not can_use(computation, queue, machine, 1))
   }
 
   claim every cores: Int {
-    if can_share(computation, queue, machine, cores) {
+    if can_take_part(computation, queue, machine, cores) {
       match result {
         some(part) => part.charged_cores() <= cores
         none => cores == machine.cores() and can_use(computation, queue, machine, 1)
@@ -127,11 +127,11 @@ pub spec fn is_right_kind(
   allocation: Allocation,
 ) -> Bool {
   match allocation {
-    :part(part) => can_share(computation, queue, machine, part.charged_cores())
+    :part(part) => can_take_part(computation, queue, machine, part.charged_cores())
       and (part.charged_cores() < machine.cores() or not can_use(computation, queue, machine, 1))
     :whole(placement) => can_use(computation, queue, machine, placement.machines)
       and every cores: Int {
-        if can_share(computation, queue, machine, cores) {
+        if can_take_part(computation, queue, machine, cores) {
           cores == machine.cores() and placement.machines == 1
         }
       }

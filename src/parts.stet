@@ -32,11 +32,11 @@ pub fn Part.charged_cores(self) -> Int {
     if is_charge(@machine, @need, @processes, @core_multiple, cores) { result <= cores }
   }
 
-  @rounded(max(@threads(), @memory_share()))
+  @rounded(max(@threads(), @cores_for_memory()))
 }
 
-// Whether these cores pay for the threads and for their share of the memory, and are a number that
-// the queue charges for.
+// Whether these cores cover the threads and the cores that go with the memory, and are a number
+// that the queue charges for.
 pub spec fn is_charge(
   machine: Machine,
   need: Need,
@@ -55,7 +55,7 @@ pub spec fn is_charge(
 pub fn Part.is_charged_for_memory(self) -> Bool { @rounded(@threads()) < @charged_cores() }
 
 // Other jobs can't use the cores that go with the memory that this one takes.
-fn Part.memory_share(self) -> Int {
+fn Part.cores_for_memory(self) -> Int {
   @machine.cores().mul_div((@need.gib * @processes).units, @machine.gib().units, :ceiling)
     else never
 }

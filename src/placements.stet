@@ -1,7 +1,7 @@
 // Puts each process on a machine, and each of its threads on a core.
 import ./clusters { Machine }
 import ./packing { Need }
-import ./shares
+import ./spreading
 import ./values { Count }
 
 // Processes that are spread evenly over some machines of one kind. Ranks, machines, memory groups
@@ -31,14 +31,14 @@ pub fn Placement.machine_of(self, rank: Size) -> Size {
   require rank < @processes
   claim result < @machines
 
-  shares.spot_of(@processes, @machines, rank).bin
+  spreading.spot_of(@processes, @machines, rank).bin
 }
 
 pub fn Placement.processes_on(self, machine: Size) -> Size {
   require machine < @machines
   claim 1 <= result <= packing.capacity(@machine, @need)
 
-  shares.size_of(@processes, @machines, machine)
+  spreading.size_of(@processes, @machines, machine)
 }
 
 fn Placement.seat_of(self, rank: Size) -> Seat {
@@ -46,9 +46,9 @@ fn Placement.seat_of(self, rank: Size) -> Seat {
   claim result.pool < packing.pools(@machine, @need)
   claim result.slot < packing.processes_per_pool(@machine, @need)
 
-  on_machine = shares.spot_of(@processes, @machines, rank)
+  on_machine = spreading.spot_of(@processes, @machines, rank)
   pools = packing.pools(@machine, @need)
-  in_pool = shares.spot_of(@processes_on(on_machine.bin), pools, on_machine.position)
+  in_pool = spreading.spot_of(@processes_on(on_machine.bin), pools, on_machine.position)
   Seat { pool: in_pool.bin, slot: in_pool.position }
 }
 
@@ -80,7 +80,7 @@ fn core_at(machine: Machine, need: Need, seat: Seat, thread: Size) -> Core {
   claim result.group < machine.memory_groups and result.index < machine.cores_per_group
 
   span = packing.groups_per_pool(machine, need)
-  spot = shares.spot_of(need.threads, span, thread)
+  spot = spreading.spot_of(need.threads, span, thread)
   Core { group: seat.pool * span + spot.bin, index: seat.slot * need.threads + spot.position }
 }
 
@@ -132,7 +132,7 @@ pub spec fn Placement.ranks_on(self, machine: Int, end: Int) -> Int {
 pub proof fn ranks_are_consecutive(placement: Placement, machine: Size, end: Size) {
   require machine < placement.machines, end <= placement.processes
   claim placement.ranks_on(machine, end) == min(
-    max(end - shares.first_in(placement.processes, placement.machines, machine), 0),
+    max(end - spreading.first_in(placement.processes, placement.machines, machine), 0),
     placement.processes_on(machine),
   )
 
@@ -166,8 +166,8 @@ spec fn Placement.is_in(self, rank: Size, machine: Int, group: Int) -> Bool {
 spec fn Placement.first_rank_in(self, machine: Size, group: Size) -> Int {
   if machine >= @machines { return 0 }
   pool = group / packing.groups_per_pool(@machine, @need)
-  shares.first_in(@processes, @machines, machine)
-    + shares.first_in(@processes_on(machine), packing.pools(@machine, @need), pool)
+  spreading.first_in(@processes, @machines, machine)
+    + spreading.first_in(@processes_on(machine), packing.pools(@machine, @need), pool)
 }
 
 proof fn sharers_are_consecutive(placement: Placement, machine: Size, group: Size, end: Size) {

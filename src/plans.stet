@@ -3,7 +3,7 @@
 part plans/guarantees, plans/lemmas
 
 import ./allocations { Allocation }
-import ./allocator { allocate, allows_machines, can_share, can_use, is_right_kind, need_of }
+import ./allocator { allocate, allows_machines, can_take_part, can_use, is_right_kind, need_of }
 import ./chains { Chain, Work }
 import ./clusters { Cluster, Machine, Queue }
 import ./computations { Computation, Steps }
@@ -75,7 +75,7 @@ pub fn consider(computation: Computation, queue: Queue, machine: Machine) -> Ver
   }
 
   claim every cores: Int {
-    if can_share(computation, queue, machine, cores)
+    if can_take_part(computation, queue, machine, cores)
         and allows_cores(queue, cores)
         and chains.divide(work_of(computation), queue.limit_minutes()) is some(chain)
         and chain.jobs <= queue.max_jobs

@@ -168,7 +168,7 @@ pub proof fn no_way_to_run_is_cheaper(
 }
 
 // The same goes for a way to run on part of a machine, which is found to fit, with no more jobs.
-pub proof fn no_way_to_share_is_cheaper(
+pub proof fn no_part_is_cheaper(
   computation: Computation,
   cluster: Cluster,
   queue: Queue,
@@ -181,7 +181,7 @@ pub proof fn no_way_to_share_is_cheaper(
   spec minutes = most_minutes(computation, stops.size)
 
   require cluster.queues.has(queue), cluster.machines.get(queue.machine) == machine
-  require can_share(computation, queue, machine, cores), allows_cores(queue, cores)
+  require can_take_part(computation, queue, machine, cores), allows_cores(queue, cores)
   require chains.is_division(work, queue.limit_minutes(), stops), stops.size <= queue.max_jobs
   require cores * minutes <= Int.max_value()
 
