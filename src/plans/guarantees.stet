@@ -22,6 +22,13 @@ pub proof fn the_machines_are_as_described(
       and plan.allocation.mib_per_machine() * 1000
         <= machine.memory_groups * machine.gib_per_group.units * 1024
   }
+
+  // No machine has more processes than its capacity, and it has the memory for that many.
+  if cheapest(computation, cluster) is some(plan) and plan.allocation is :whole(placement) {
+    spec gib = computation.gib_per_process.units
+    spec most = packing.capacity(placement.machine, placement.need)
+    products_keep_their_order(placement.processes_on(placement.machine_of(rank)), gib, most, gib)
+  }
 }
 
 pub proof fn the_part_is_as_described(computation: Computation, cluster: Cluster) {
