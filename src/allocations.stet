@@ -38,6 +38,7 @@ pub fn Allocation.machines(self) -> Count {
 // The first machine is the fullest.
 pub fn Allocation.processes_on(self, machine: Size) -> Size {
   require machine < @machines()
+  claim @processes() / @machines() <= result <= @processes().ceil_div(@machines())
 
   match self {
     :whole(placement) => placement.processes_on(machine)
