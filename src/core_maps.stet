@@ -3,8 +3,8 @@ import ./allocations { Allocation }
 import ./parts { Part }
 import ./placements { Placement }
 
-// Passes on the heading, and then each rank's row.
-pub fn each_line<E>(allocation: Allocation, handle: fn(Str) fails E) {
+// Passes on the heading, and then each rank's row. It's inlined to save a call for each row.
+pub inline fn each_line<E>(allocation: Allocation, handle: fn(Str) fails E) {
   handle(heading(allocation))
   for rank in 0..allocation.processes() { handle(row(allocation, rank)) }
 }
