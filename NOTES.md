@@ -73,9 +73,9 @@
 - Two kits are the same if their scripts and core maps were written the same, comments included. So a
   waiting job also fails if its kit is replaced by one for other steps, another account or other
   setup lines.
-- submit.sh ignores the shell's variables that would override the plan, such as `SBATCH_PARTITION`.
-  `SBATCH_ACCOUNT` still counts if the computation names no account, and `SBATCH_QOS` and the like
-  if the queue's directives don't set that option.
+- submit.sh leaves `SBATCH_ACCOUNT` alone if the computation names no account. Of the variables for
+  options that a queue may set, it clears only `SBATCH_QOS` and the others that src/directives.stet
+  lists, and only if the queue's directives set that option.
 - submit.sh checks each job's script just before it submits it. If that fails, or the scheduler gives
   no id, it stops and prints the command that goes on, and the earlier jobs stay in the queue. A job
   with no id may have been queued anyway, so it says to cancel that first.
@@ -86,8 +86,6 @@
   aliases, options, traps, limits and umask. It doesn't take its open files, priority or cores.
 - On Slurm, `module`, what it calls, `srun` and `scontrol` are looked for on the profiles' `PATH` if
   they aren't on the job's. Nothing else is.
-- Other directives, such as `--clusters`, and other setup lines are passed on. So `--gres=gpu:4` can
-  add a charge that isn't estimated, and `cd x && y` doesn't stop the job if its first half fails.
 - The program gets the variables that README.md describes unchanged, except those whose names begin
   with `jobkit_` in either case, those that would change the plan, such as `OMP_NUM_THREADS`, and
   those that a shell keeps for itself, such as `PWD`.
